@@ -9,30 +9,104 @@ pub type Cents = i128
 // One line of a month's report.
 pub data Line { month: YearMonth, account: Account }
 
+// A later edit to a closed month counts twice: among that month's `corrections`, and among the
+// `adjustments` of the month that was next open.
 pub data Figures {
-  recorded: Cents = 0,  // the month's own records
+  recorded: Cents = 0,     // the month's own records, until it was closed
+  adjustments: Cents = 0,  // edits to earlier months, which were booked in this one
+  corrections: Cents = 0,  // edits to this month, which were booked in later ones
 }
 
+// The total with adjustments. Once the month is closed, this is its total as closed.
+pub fn Figures.booked(self) -> Cents { @recorded + @adjustments }
+
+pub fn Figures.corrected(self) -> Cents { @recorded + @corrections }
+
+// Every month before `first_open` is closed. It's none until the first close.
 pub type Ledger {
   pub readonly records: Map<Name, Record> = Map(),
   pub readonly figures: Map<Line, Figures> = Map(),
+  pub readonly first_open: YearMonth? = none,
 }
-  // Each line is the total of the records that now belong on it.
+  // Each line, as corrected, is the total of the records that now belong on it.
   claim every line: Line {
-    figures_at(@figures, line).recorded
-      == @records.values().sum(record => share_of_line(record, line))
+    corrected_at(@figures, line) == @records.values().sum(record => share_of_line(record, line))
+  }
+  // Across all months, each account's total with adjustments is that of the corrected records.
+  claim every account: Account {
+    booked_total(@figures, account)
+      == @records.values().sum(record => share_of_account(record, account))
+  }
+  // A closed month stays closed, and its totals as closed never change.
+  claim every method {
+    every line: Line {
+      if is_before(line.month, old @first_open) {
+        is_before(line.month, @first_open) and is_same_as_closed(old @figures, @figures, line)
+      }
+    }
   }
 
-spec fn share_of_line(record: Record, line: Line) -> Int {
-  is_in_month = record.date.year == line.month.year and record.date.month == line.month.month
-  if is_in_month and record.account == line.account { record.amount.units } else { 0 }
+pub spec fn is_before(month: YearMonth, limit: YearMonth?) -> Bool {
+  limit is some(first) and 12 * month.year + month.month < 12 * first.year + first.month
 }
 
-spec fn figures_at(figures: Map<Line, Figures>, line: Line) -> Figures {
+pub spec fn figures_at(figures: Map<Line, Figures>, line: Line) -> Figures {
   figures.get(line) else Figures {}
 }
 
+spec fn share_of_account(record: Record, account: Account) -> Int {
+  if record.account == account { record.amount.units } else { 0 }
+}
+
+spec fn belongs_on(record: Record, line: Line) -> Bool {
+  record.date.year == line.month.year
+    and record.date.month == line.month.month
+    and record.account == line.account
+}
+
+spec fn share_of_line(record: Record, line: Line) -> Int {
+  if belongs_on(record, line) { record.amount.units } else { 0 }
+}
+
+spec fn corrected_at(figures: Map<Line, Figures>, line: Line) -> Int {
+  figures_at(figures, line).recorded + figures_at(figures, line).corrections
+}
+
+pub spec fn is_same_as_closed(
+  was: Map<Line, Figures>,
+  now: Map<Line, Figures>,
+  line: Line,
+) -> Bool {
+  figures_at(now, line).recorded == figures_at(was, line).recorded
+    and figures_at(now, line).adjustments == figures_at(was, line).adjustments
+}
+
+spec fn booked_total(figures: Map<Line, Figures>, account: Account) -> Int {
+  figures.entry_list().sum(entry => {
+    if entry.key.account == account { entry.value.recorded + entry.value.adjustments } else { 0 }
+  })
+}
+
+// Only a closed month gets corrections, and only the next open one gets adjustments.
+spec fn is_booked_in_turn(
+  was: Map<Line, Figures>,
+  now: Map<Line, Figures>,
+  line: Line,
+  first_open: YearMonth?,
+) -> Bool {
+  (is_before(line.month, first_open)
+      or figures_at(now, line).corrections == figures_at(was, line).corrections)
+    and (first_open == line.month
+      or figures_at(now, line).adjustments == figures_at(was, line).adjustments)
+}
+
 pub fn Ledger.new() -> Ledger { Ledger {} }
+
+pub fn Ledger.is_closed(self, month: YearMonth) -> Bool {
+  claim result == is_before(month, @first_open)
+
+  @first_open is some(first) and month < first
+}
 
 // Returns the id of a record that's no longer as the writer of these changes saw it.
 pub fn Ledger.find_conflict(self, changes: Changes) -> Name? {
@@ -52,26 +126,68 @@ pub fn Ledger.commit(edit self, changes: Changes) {
       == if changes.get(id) is some(change) { change.after } else { (old @records).get(id) }
   }
 
-  for id, change in changes { @replace(id, change.after) }
+  // They all meet the same closed months, and any adjustments go to the next open one.
+  claim @first_open == old @first_open
+  claim every line: Line { is_booked_in_turn(old @figures, @figures, line, @first_open) }
+
+  for id, change in changes {
+    @remove(id)
+    if change.after is some(record) { @insert(id, record) }
+  }
 }
 
-fn Ledger.replace(edit self, id: Name, after: Record?) {
-  claim @records.get(id) == after
+fn Ledger.remove(edit self, id: Name) {
+  claim not @records.has(id) and @first_open == old @first_open
   claim every other: Name {
     other == id or @records.get(other) == (old @records).get(other)
   }
 
-  if @records.swap_remove(id) is some(before) {
-    post(edit @figures, before, -Cents(before.amount.units))
-  }
-
-  if after is some(record) {
-    @records[id] = record
-    post(edit @figures, record, record.amount.units)
-  }
+  record = @records.swap_remove(id) else return
+  post(edit @figures, record, -Cents(record.amount.units), @first_open)
 }
 
-fn post(edit figures: Map<Line, Figures>, record: Record, cents: Cents) {
-  line = Line { month: record.month(), account: record.account }
-  figures.get_or_insert(line, Figures {}).recorded += cents
+fn Ledger.insert(edit self, id: Name, record: Record) {
+  require not @records.has(id)
+  claim @records.get(id) == record and @first_open == old @first_open
+  claim every other: Name {
+    other == id or @records.get(other) == (old @records).get(other)
+  }
+
+  @records[id] = record
+  post(edit @figures, record, record.amount.units, @first_open)
+}
+
+// Closes this month, and any before it that are still open.
+pub fn Ledger.seal(edit self, month: YearMonth) {
+  require not @is_closed(month)
+  claim @is_closed(month) and @first_open == month.plus_months(1)
+  claim identical(self, Ledger { ..old self, first_open: @first_open })
+
+  @first_open = month.plus_months(1) else panic("the calendar's last month is never closed")
+}
+
+fn post(edit figures: Map<Line, Figures>, record: Record, cents: Cents, first_open: YearMonth?) {
+  claim every line: Line {
+    corrected_at(figures, line)
+      == corrected_at(old figures, line) + if belongs_on(record, line) { cents } else { 0 }
+  }
+
+  claim every account: Account {
+    booked_total(figures, account)
+      == booked_total(old figures, account) + if record.account == account { cents } else { 0 }
+  }
+
+  claim every line: Line {
+    if is_before(line.month, first_open) { is_same_as_closed(old figures, figures, line) }
+  }
+
+  claim every line: Line { is_booked_in_turn(old figures, figures, line, first_open) }
+
+  own = Line { month: record.month(), account: record.account }
+  if first_open is some(first) and own.month < first {
+    figures.get_or_insert(own, Figures {}).corrections += cents
+    figures.get_or_insert(Line { ..own, month: first }, Figures {}).adjustments += cents
+  } else {
+    figures.get_or_insert(own, Figures {}).recorded += cents
+  }
 }
