@@ -33,6 +33,13 @@ pub fn Record.month(self) -> YearMonth {
 // record is deleted.
 pub data Change { before: Record?, after: Record? }
 
+// A change touches the month that the record leaves, as well as the one that it goes to.
+pub fn Change.earliest_month(self) -> YearMonth? {
+  was = @before else return @after?.month()
+  now = @after else return was.month()
+  min(was.month(), now.month())
+}
+
 // All that one transaction does, by the id of the record.
 pub type Changes = Map<Name, Change>
 

@@ -1,0 +1,167 @@
+// The books as a state machine: what may happen next, and what it does. Every run replays the same
+// events, so every run agrees. This module is pure.
+import time { YearMonth }
+import ./ledger { Figures, Ledger, Line }
+import ./records { Changes, Name }
+
+pub type Event = commit(Commit) | barrier(Barrier) | seal(Seal)
+
+// `held` is the earliest month that the transaction touched before that month had a barrier.
+pub data Commit { author: Name, at: Moment, held: YearMonth, changes: Changes }
+
+// A close has begun. It covers this month, and any before it that are still open.
+pub data Barrier { month: YearMonth, deadline: Moment }
+
+// A close has ended. Each replay has to arrive at the same snapshot.
+pub data Seal { month: YearMonth, at: Moment, snapshot: Map<Line, Figures> }
+
+// A committed transaction, and the first month that was open at the time. They're numbered from 1.
+pub data Entry { number: Int, commit: Commit, first_open: YearMonth? }
+
+pub type Refusal =
+  | conflict(id: Name)
+  | behind_barrier(YearMonth)
+  | already_closed(YearMonth)
+  | already_closing(YearMonth)
+  | earlier_month_open(YearMonth)
+  | skips_to_empty_month(next: YearMonth)
+  | last_month
+  | longer_grace
+  | no_barrier
+  | wrong_snapshot
+
+Refusal is Shown {
+  fn text(self) -> Text {
+    match self {
+      :conflict(id) => "someone else changed record {id} first"
+      :behind_barrier(month) => "the transaction came too late for {month}, which is being closed"
+      :already_closed(month) => "{month} is already closed"
+      :already_closing(month) => "{month} is being closed, so finish that first"
+      :earlier_month_open(month) => "{month} is still open, so close that first"
+      :skips_to_empty_month(next) => "that month is empty, and the next one to close is {next}"
+      :last_month => "no month would be left open for adjustments"
+      :longer_grace => "a grace period can't be extended"
+      :no_barrier => "that month isn't being closed"
+      :wrong_snapshot => "the sealed totals aren't those of the records"
+    }
+  }
+}
+
+pub type Books {
+  pub readonly ledger: Ledger = Ledger.new(),
+  pub readonly barrier: Barrier? = none,
+  pub readonly entries: List<Entry> = [],
+  pub readonly seals: List<Seal> = [],
+}
+  claim @barrier is not some(barrier) or not ledger.is_before(barrier.month, @ledger.first_open)
+  // No event reopens a month, or changes its totals as closed.
+  claim every method {
+    every line: Line {
+      if ledger.is_before(line.month, old @ledger.first_open) {
+        ledger.is_before(line.month, @ledger.first_open)
+          and ledger.is_same_as_closed(old @ledger.figures, @ledger.figures, line)
+      }
+    }
+  }
+
+pub fn Books.new() -> Books { Books {} }
+
+pub fn Books.apply(edit self, take event: Event) {
+  claim fails == ((old self).refusal(old event) is not none)
+  claim if fails { identical(self, old self) }
+
+  // Only a seal closes a month, and only a commit changes a record or a total.
+  claim old event is :seal(_) or @ledger.first_open == old @ledger.first_open
+  claim old event is :commit(_)
+    or identical(@ledger.records, old @ledger.records)
+      and identical(@ledger.figures, old @ledger.figures)
+
+  if @refusal(event) is some(refusal) { fail refusal }
+  match take event {
+    :commit(commit) => {
+      @ledger.commit(commit.changes)
+      @entries.push(Entry { number: @entries.size + 1, commit, first_open: @ledger.first_open })
+    }
+    :barrier(barrier) => @barrier = barrier
+    :seal(seal) => {
+      @ledger.seal(seal.month)
+      @barrier = none
+      @seals.push(seal)
+    }
+  }
+}
+
+pub fn Books.refusal(self, event: Event) -> Refusal? {
+  match event {
+    :commit(commit) => @commit_refusal(commit)
+    :barrier(barrier) => @barrier_refusal(barrier)
+    :seal(seal) => @seal_refusal(seal)
+  }
+}
+
+fn Books.commit_refusal(self, commit: Commit) -> Refusal? {
+  // A commit is accepted exactly if it overwrites nothing unseen, and doesn't cross a barrier.
+  claim (result is none)
+    == ((every id, change in commit.changes { @ledger.records.get(id) == change.before })
+      and not (@barrier is some(barrier) and barrier.holds_back(commit)))
+
+  if @ledger.find_conflict(commit.changes) is some(id) { return :conflict(id) }
+  if @barrier is some(barrier) and barrier.holds_back(commit) {
+    return :behind_barrier(barrier.month)
+  }
+
+  none
+}
+
+// A transaction that touches the closing month gets in only if it was there before the barrier, and
+// commits within the grace period. Any other has to wait for the seal.
+pub fn Barrier.holds_back(self, commit: Commit) -> Bool {
+  claim result
+    == ((commit.held > @month or commit.at >= @deadline) and any _, change in commit.changes {
+      (change.before is some(was) and was.month() <= @month)
+        or (change.after is some(now) and now.month() <= @month)
+    })
+
+  is_draining = commit.held <= @month and commit.at < @deadline
+  not is_draining
+    and commit.changes.any(
+      (_, change) => change.earliest_month() is some(month) and month <= @month
+    )
+}
+
+// A close can't be undone, so a month that's probably mistyped is refused.
+fn Books.barrier_refusal(self, barrier: Barrier) -> Refusal? {
+  month = barrier.month
+  if @ledger.is_closed(month) { return :already_closed(month) }
+  if @barrier is some(standing) {
+    if standing.month != month { return :already_closing(standing.month) }
+    return if barrier.deadline > standing.deadline { :longer_grace } else { none }
+  }
+
+  if month.plus_months(1) is none { return :last_month }
+  earliest = @snapshot(month).keys().map(line => line.month).min()
+  if earliest is some(earlier) and earlier < month { return :earlier_month_open(earlier) }
+  if earliest is none and @ledger.first_open is some(next) and next < month {
+    return :skips_to_empty_month(next)
+  }
+
+  none
+}
+
+fn Books.seal_refusal(self, seal: Seal) -> Refusal? {
+  if @barrier?.month != seal.month { return :no_barrier }
+  if seal.snapshot != @snapshot(seal.month) { return :wrong_snapshot }
+  none
+}
+
+// Returns the totals that closing this month would seal.
+pub fn Books.snapshot(self, month: YearMonth) -> Map<Line, Figures> {
+  var snapshot = Map<Line, Figures>()
+  for line, figures in @ledger.figures {
+    if line.month <= month and not @ledger.is_closed(line.month) and figures != Figures {} {
+      snapshot[line] = figures
+    }
+  }
+
+  snapshot
+}
