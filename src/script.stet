@@ -1,0 +1,96 @@
+// Reads one line of a script. Words are quoted as in a shell.
+import shlex
+import time { Date }
+import ./drafts { Action, Field }
+import ./records { Account, Amount, Kind, Memo, Name, Record }
+
+pub type Statement = begin | change(id: Name, action: Action) | pause(Duration) | commit | rollback
+
+pub table Mistake   | message: Str {
+  not_utf8          | "the line isn't UTF-8"
+  open_quote        | "a quote isn't closed"
+  unknown_statement | "expected begin, add, edit, delete, pause, commit or rollback"
+  extra_words       | "begin, commit and rollback go on a line by themselves"
+  add_usage         | "expected add ID DATE KIND CATEGORY AMOUNT [MEMO]"
+  edit_usage        | "expected edit ID FIELD=VALUE..., with date, kind, category, amount or memo"
+  delete_usage      | "expected delete ID"
+  pause_usage       | "expected pause DURATION, such as pause 2s"
+  bad_date          | "expected a date such as 2027-01-31"
+  bad_kind          | "expected sale or expense"
+  bad_amount        | "expected an amount in whole cents, such as 12.50"
+  bad_name          | "an id or a category can't be empty, or have control characters"
+  bad_memo          | "a memo can't have control characters"
+}
+
+// Returns none for a blank line or a comment. A comment takes a whole line, so that the # in a
+// memo such as "invoice #12" is never dropped.
+pub fn parse(line: [u8]) -> Statement? {
+  text = line.utf8() else fail Mistake.not_utf8
+  if text.trim_start().starts_with("#") { return none }
+  words = shlex.split(text) else fail Mistake.open_quote
+  verb = try words.first()
+  operands = words[1..]
+  match verb {
+    "begin" | "commit" | "rollback" if not operands.is_empty() => fail Mistake.extra_words
+    "begin" => :begin
+    "commit" => :commit
+    "rollback" => :rollback
+    "add" => parse_add(operands)
+    "edit" => parse_edit(operands)
+    "delete" => parse_delete(operands)
+    "pause" => parse_pause(operands)
+    else => fail Mistake.unknown_statement
+  }
+}
+
+fn parse_add(operands: [Text]) -> Statement {
+  [id, date, kind, category, amount, ..] = operands else fail Mistake.add_usage
+  if operands.size > 6 { fail Mistake.add_usage }
+  record = Record {
+    date: parse_date(date),
+    account: Account { kind: parse_kind(kind), category: parse_name(category) },
+    amount: parse_amount(amount),
+    memo: if operands.get(5) is some(memo) { parse_memo(memo) } else { "" },
+  }
+
+  :change(parse_name(id), :add(record))
+}
+
+fn parse_edit(operands: [Text]) -> Statement {
+  if operands.size < 2 { fail Mistake.edit_usage }
+  :change(parse_name(operands[0]), :amend(operands[1..].map(word => parse_field(word))))
+}
+
+fn parse_field(word: Str) -> Field {
+  (name, some(value)) = word.cut('=') else fail Mistake.edit_usage
+  match name {
+    "date" => :date(parse_date(value))
+    "kind" => :kind(parse_kind(value))
+    "category" => :category(parse_name(value))
+    "amount" => :amount(parse_amount(value))
+    "memo" => :memo(parse_memo(value))
+    else => fail Mistake.edit_usage
+  }
+}
+
+fn parse_delete(operands: [Text]) -> Statement {
+  [id] = operands else fail Mistake.delete_usage
+  :change(parse_name(id), :delete)
+}
+
+fn parse_pause(operands: [Text]) -> Statement {
+  [word] = operands else fail Mistake.pause_usage
+  duration = time.parse_duration(word) else fail Mistake.pause_usage
+  if duration < 0s { fail Mistake.pause_usage }
+  :pause(duration)
+}
+
+fn parse_date(word: Str) -> Date { Date.parse(word) else fail Mistake.bad_date }
+
+fn parse_kind(word: Str) -> Kind { Kind.from_name(word) else fail Mistake.bad_kind }
+
+fn parse_amount(word: Str) -> Amount { Amount.read(word) else fail Mistake.bad_amount }
+
+fn parse_name(word: Str) -> Name { Name.of(word) else fail Mistake.bad_name }
+
+fn parse_memo(word: Str) -> Memo { Memo.of(word) else fail Mistake.bad_memo }

@@ -1,0 +1,43 @@
+import ./samples { sale }
+
+expect parse(each("", "  ", " # it's a comment")) is none
+expect parse(" begin ") == :begin
+expect parse("commit") == :commit
+expect parse("rollback") == :rollback
+expect parse("pause 250ms") == :pause(250ms)
+expect parse("delete a") == :change("a", :delete)
+
+expect parse("add a 2027-01-05 sale bread -3")
+  == :change("a", :add(sale("2027-01-05", "bread", -3.00)))
+
+expect parse(`add a 2027-01-05 sale "rye bread" 1.5 "invoice #12"`)
+  == :change("a", :add(Record { ..sale("2027-01-05", "rye bread", 1.50), memo: "invoice #12" }))
+
+expect parse("edit a kind=expense category=a=b amount=0.01 memo=")
+  == :change("a", :amend([:kind(:expense), :category("a=b"), :amount(0.01), :memo("")]))
+
+expect parse([0xff]) fails Mistake.not_utf8
+expect parse("delete 'a") fails Mistake.open_quote
+expect parse("comit") fails Mistake.unknown_statement
+expect parse("commit now") fails Mistake.extra_words
+
+expect parse(
+  each("add a 2027-01-05 sale bread", "add a 2027-01-05 sale bread 1 invoice #12")
+) fails Mistake.add_usage
+
+expect parse(each("edit a", "edit a amount", "edit a id=b")) fails Mistake.edit_usage
+expect parse(each("delete", "delete a b")) fails Mistake.delete_usage
+expect parse(each("pause", "pause soon", "pause -1s")) fails Mistake.pause_usage
+expect parse("edit a date={each("2027-02-29", "2027-1-5", "")}") fails Mistake.bad_date
+expect parse("edit a kind=gift") fails Mistake.bad_kind
+
+expect parse(
+  "edit a amount={each("1.005", "1,50", "", "92233720368547758.08")}"
+) fails Mistake.bad_amount
+
+expect parse(each("delete ''", "edit a category='a\tb'")) fails Mistake.bad_name
+expect parse("edit a memo=\u{1b}") fails Mistake.bad_memo
+
+test "any line is read or refused" (line: List<u8>) {
+  _ = parse(line) catch Mistake(_) {}
+}
