@@ -1,10 +1,12 @@
 // The books as a state machine: what may happen next, and what it does. Every run replays the same
 // events, so every run agrees. This module is pure.
+import json { Json }
 import time { YearMonth }
 import ./ledger { Figures, Ledger, Line }
 import ./records { Changes, Name }
 
 pub type Event = commit(Commit) | barrier(Barrier) | seal(Seal)
+pub Event is Json { is_saved = true }
 
 // `held` is the earliest month that the transaction touched before that month had a barrier.
 pub data Commit { author: Name, at: Moment, held: YearMonth, changes: Changes }
