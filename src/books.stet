@@ -3,7 +3,7 @@
 import json { Json }
 import time { YearMonth }
 import ./ledger { Figures, Ledger, Line }
-import ./records { Changes, Name }
+import ./records { Change, Changes, Name }
 
 pub type Event = commit(Commit) | barrier(Barrier) | seal(Seal)
 pub Event is Json { is_saved = true }
@@ -14,11 +14,24 @@ pub data Commit { author: Name, at: Moment, held: YearMonth, changes: Changes }
 // A close has begun. It covers this month, and any before it that are still open.
 pub data Barrier { month: YearMonth, deadline: Moment }
 
-// A close has ended. Each replay has to arrive at the same snapshot.
-pub data Seal { month: YearMonth, at: Moment, snapshot: Map<Line, Figures> }
+// A close has ended. Each replay has to arrive at the same snapshot. `has_stragglers` is true if
+// the grace period ran out on someone.
+pub data Seal {
+  month: YearMonth,
+  at: Moment,
+  has_stragglers: Bool = false,
+  snapshot: Map<Line, Figures>,
+}
 
 // A committed transaction, and the first month that was open at the time. They're numbered from 1.
 pub data Entry { number: Int, commit: Commit, first_open: YearMonth? }
+
+// Returns the month that a change of this transaction was booked in, if it was an adjustment.
+pub fn Entry.adjustment_month(self, change: Change) -> YearMonth? {
+  first_open = try @first_open
+  earliest = try change.earliest_month()
+  if earliest < first_open and change.before != change.after { first_open } else { none }
+}
 
 pub type Refusal =
   | conflict(id: Name)
@@ -129,6 +142,22 @@ pub fn Barrier.holds_back(self, commit: Commit) -> Bool {
     and commit.changes.any(
       (_, change) => change.earliest_month() is some(month) and month <= @month
     )
+}
+
+// Returns the month that a transaction holds if it touches this one now. One that comes after a
+// barrier can't delay that close, but the next close waits for it.
+pub fn Books.month_to_hold(self, touched: YearMonth) -> YearMonth {
+  claim if @barrier is some(barrier) and touched <= barrier.month {
+    result > barrier.month
+  } else {
+    result == touched
+  }
+
+  if @barrier is some(barrier) and touched <= barrier.month {
+    return barrier.month.plus_months(1) else panic("the calendar's last month gets no barrier")
+  }
+
+  touched
 }
 
 // A close can't be undone, so a month that's probably mistyped is refused.

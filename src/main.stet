@@ -10,19 +10,24 @@ import ./listings
 import ./records { Name }
 import ./script { Mistake }
 import ./session { Misstep, Session }
-import ./store { Store }
+import ./store { Grace, Store }
 
 // Keeps a shop's sales and expenses in the folder BOOKS, and closes a month while others are still
 // editing it.
 data Options { folder: cli.File, command: Command }
 
 type Command =
-  | init                                // start new books
-  | run(script: cli.File?, RunOptions)  // run a script's transactions, or standard input's
-  | records(month: YearMonth?)          // list the records
+  | init                                   // start new books
+  | run(script: cli.File?, RunOptions)     // run a script's transactions, or standard input's
+  | close(month: YearMonth, CloseOptions)  // close a month, or resume an interrupted close
+  | records(month: YearMonth?)             // list the records
 
 data RunOptions {
   author: Name = "unnamed",  // who is making these changes
+}
+
+data CloseOptions {
+  grace: Grace?,  // how long transactions already touching the month may take (30s)
 }
 
 Options is cli.Cli { folder as "BOOKS", command as "COMMAND" }
@@ -83,10 +88,28 @@ fn run_script(folder: Path, script: Path?, author: Name) {
   session.finish()
 }
 
+fn close(folder: Path, month: YearMonth, grace: Grace?) {
+  var opened = Store.open(folder), has_told = false
+  opened.begin_close(month, grace)
+  opened.finish_close(month, deadline => {
+    if not has_told {
+      io.print_error("waiting for transactions in flight, until {deadline} at most")
+    }
+
+    has_told = true
+  })
+
+  print("{month} is closed\n")
+  if opened.books.seals.any(seal => seal.month == month and seal.has_stragglers) {
+    print("transactions that outlasted the grace period fall after the close\n")
+  }
+}
+
 fn run(folder: Path, command: Command) {
   match command {
     :init => store.create(folder)
     :run(script, options) => run_script(folder, script?.path(), options.author)
+    :close(month, options) => close(folder, month, options.grace)
     :records(month) => print(listings.current_records(Store.open(folder).books, month))
   }
 }

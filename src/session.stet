@@ -45,6 +45,13 @@ pub fn Session.run_line(edit self, line: [u8]) -> Text? {
 fn Session.commit(edit self) -> Text {
   transaction = @transaction.take() else fail Misstep.no_transaction
   number = @store.commit(take transaction) else return "nothing to commit"
+  entry = @store.books.entries[number - 1]
+  for _, change in entry.commit.changes {
+    if entry.adjustment_month(change) is some(month) {
+      return "committed #{number}, with adjustments in {month}"
+    }
+  }
+
   "committed #{number}"
 }
 

@@ -2,16 +2,30 @@
 // books of its own, and they take turns, by the folder's lock, only to add an event.
 import io
 import json
+import tasks
 import time { YearMonth }
-import ./books { Books, Commit, Event }
+import ./books { Barrier, Books, Commit, Entry, Event, Refusal, Seal }
 import ./drafts { Action }
+import ./holds { Hold }
 import ./journal { Journal, Trouble }
 import ./records { Changes, Name }
+
+pub const default_grace = 30s
+const poll_interval = 50ms
+
+// The limit keeps a deadline inside the calendar.
+pub type Grace = Duration where 0s <= it <= 8760h, "must be from 0s to a year"
 
 pub type Store { folder: Path, journal: Journal, pub readonly books: Books }
 
 // Nothing of a transaction is saved until it commits, so to roll one back, drop it.
-pub unique type Transaction { author: Name, changes: Changes = Map(), held: YearMonth? = none }
+// `touched` is the earliest month that it has touched.
+pub unique type Transaction {
+  author: Name,
+  changes: Changes = Map(),
+  touched: YearMonth? = none,
+  hold: Hold? = none,
+}
 
 pub fn Transaction.new(author: Name) -> Transaction { Transaction { author } }
 
@@ -56,14 +70,77 @@ pub fn Store.stage(edit self, edit transaction: Transaction, id: Name, action: A
   @refresh()
   drafts.stage(edit transaction.changes, id, action, @books.ledger.records.get(id))
   month = transaction.changes[id].earliest_month() else return
-  transaction.held = min(month, transaction.held else month)
+  if transaction.touched is some(earlier) and earlier <= month { return }
+
+  _turn = @take_turn()
+  held = @books.month_to_hold(month)
+  if transaction.hold is not some(hold) or held < hold.month {
+    transaction.hold = holds.acquire(@folder, held)
+  }
+
+  transaction.touched = month
 }
 
-// Returns the transaction's number, or none if it has no changes.
+// Returns the transaction's number, or none if it has no changes. If a barrier holds it back, this
+// waits for the seal, and makes the seal itself if that's due, since the closer may have died.
 pub fn Store.commit(edit self, take transaction: Transaction) -> Int? {
-  Transaction { author, changes, held } = take transaction
-  month = try held
+  var commit = Commit {
+    author: transaction.author,
+    at: Clock.now(),
+    held: try transaction.hold?.month,
+    changes: take transaction.changes,
+  }
+
+  loop {
+    turn = @take_turn()
+    commit.at = Clock.now()
+    is_held_back = @books.barrier is some(barrier) and barrier.holds_back(commit)
+    if not is_held_back or @try_to_seal(turn) {
+      @record(:commit(commit), turn)
+      return @books.entries.size
+    }
+
+    _ = take turn
+    _ = tasks.sleep(poll_interval)
+  }
+}
+
+// Sets the month's barrier, unless it's already closed. If the barrier is there from an interrupted
+// close, its deadline stands, unless this grace period would end sooner.
+pub fn Store.begin_close(edit self, month: YearMonth, grace: Grace?) {
   turn = @take_turn()
-  @record(:commit(Commit { author, at: Clock.now(), held: month, changes }), turn)
-  @books.entries.size
+  if @books.ledger.is_closed(month) { return }
+  deadline = Clock.now() + (grace else default_grace)
+  if @books.barrier is some(standing) and standing.month == month {
+    if grace is none or standing.deadline <= deadline { return }
+  }
+
+  @record(:barrier(Barrier { month, deadline }), turn)
+}
+
+// Waits until the month is sealed, by this run or another. Each time that there's someone to wait
+// for, `waiting` gets the deadline.
+pub fn Store.finish_close(edit self, month: YearMonth, waiting: fn(Moment)) {
+  claim if succeeds { @books.ledger.is_closed(month) }
+
+  loop {
+    turn = @take_turn()
+    if @books.ledger.is_closed(month) { return }
+    deadline = @books.barrier?.deadline else fail Refusal.no_barrier
+    if @try_to_seal(turn) { continue }
+
+    _ = take turn
+    waiting(deadline)
+    _ = tasks.sleep(poll_interval)
+  }
+}
+
+// Seals the closing month if its writers have finished, or their time is up.
+fn Store.try_to_seal(edit self, turn: io.Lock) -> Bool {
+  Barrier { month, deadline } = @books.barrier else fail Refusal.no_barrier
+  now = Clock.now()
+  has_stragglers = holds.any_through(@folder, month)
+  if has_stragglers and now < deadline { return false }
+  @record(:seal(Seal { month, at: now, has_stragglers, snapshot: @books.snapshot(month) }), turn)
+  true
 }

@@ -1,0 +1,31 @@
+// How a close knows who is still working on a month. A transaction holds a shared lock on
+// holds/MONTH, which the system releases however the transaction ends, even by a kill. So nothing
+// has to be saved or cleaned up.
+//
+// Call these only during a turn at the store, so that no hold can slip in beside a barrier.
+import io
+import time { YearMonth }
+
+pub unique type Hold { pub readonly month: YearMonth, lock: io.Lock }
+
+pub fn acquire(folder: Path, month: YearMonth) -> Hold {
+  claim if succeeds { result.month == month }
+
+  io.make_folders("{folder}/holds/{month}", durable: false)
+  Hold { month, lock: io.lock("{folder}/holds/{month}/", shared: true) }
+}
+
+// A hold on an earlier month counts too, even if that's closed, since the transaction's adjustments
+// would be booked in the next open one.
+pub fn any_through(folder: Path, last: YearMonth) -> Bool {
+  names = io.list_names("{folder}/holds") catch io.Error { reason: :missing, .. } { return false }
+  for name in names {
+    if YearMonth.parse(name) is some(month) and month <= last {
+      _probe = io.lock("{folder}/holds/{month}/", 0s) catch io.Error { reason: :busy, .. } {
+        return true
+      }
+    }
+  }
+
+  false
+}
