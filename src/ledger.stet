@@ -22,6 +22,12 @@ pub fn Figures.booked(self) -> Cents { @recorded + @adjustments }
 
 pub fn Figures.corrected(self) -> Cents { @recorded + @corrections }
 
+pub fn Figures.add(edit self, other: Figures, sign: Int) {
+  @recorded += sign * other.recorded
+  @adjustments += sign * other.adjustments
+  @corrections += sign * other.corrections
+}
+
 // Every month before `first_open` is closed. It's none until the first close.
 pub type Ledger {
   pub readonly records: Map<Name, Record> = Map(),

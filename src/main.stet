@@ -8,6 +8,7 @@ import ./drafts { Misfit }
 import ./journal { Trouble }
 import ./listings
 import ./records { Name }
+import ./report
 import ./script { Mistake }
 import ./session { Misstep, Session }
 import ./store { Grace, Store }
@@ -20,6 +21,7 @@ type Command =
   | init                                   // start new books
   | run(script: cli.File?, RunOptions)     // run a script's transactions, or standard input's
   | close(month: YearMonth, CloseOptions)  // close a month, or resume an interrupted close
+  | report(month: YearMonth?)              // show totals, as closed and as corrected
   | records(month: YearMonth?)             // list the records
 
 data RunOptions {
@@ -110,6 +112,8 @@ fn run(folder: Path, command: Command) {
     :init => store.create(folder)
     :run(script, options) => run_script(folder, script?.path(), options.author)
     :close(month, options) => close(folder, month, options.grace)
+    :report(some(month)) => print(report.one_month(Store.open(folder).books, month))
+    :report(none) => print(report.all_months(Store.open(folder).books))
     :records(month) => print(listings.current_records(Store.open(folder).books, month))
   }
 }

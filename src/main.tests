@@ -227,3 +227,51 @@ test "mistaken closes" with scenarios {
       == stopped(1, "that month is empty, and the next one to close is 2027-02")
   })
 }
+
+// Closes January, and then corrects an amount, a category and a date in it.
+fn close_and_correct() {
+  expect run_command("b close 2027-01").stdout == closed
+  corrections = "begin\nedit s1 amount=110\nedit s2 category=bread\nedit e1 date=2027-02-01\ncommit"
+  expect run_command("b run --as bookkeeper", input: corrections) == adjusted(2)
+}
+
+test "a report shows each month as closed and as corrected" with scenarios {
+  with_books(() => {
+    close_and_correct()
+    expect run_command("b report") == printed("""
+      2027-01: closed
+                recorded  adjustments  as closed  corrections  as corrected
+        bread     100.00         0.00     100.00        50.00        150.00
+        cake       40.00         0.00      40.00       -40.00          0.00
+      sales       140.00         0.00     140.00        10.00        150.00
+        rent       60.00         0.00      60.00       -60.00          0.00
+      expenses     60.00         0.00      60.00       -60.00          0.00
+      net          80.00         0.00      80.00        70.00        150.00
+
+      2027-02: open
+                recorded  adjustments  so far  corrections  as corrected
+        bread       0.00        50.00   50.00         0.00          0.00
+        cake        0.00       -40.00  -40.00         0.00          0.00
+      sales         0.00        10.00   10.00         0.00          0.00
+        rent       60.00       -60.00    0.00         0.00         60.00
+      expenses     60.00       -60.00    0.00         0.00         60.00
+      net         -60.00        70.00   10.00         0.00        -60.00
+
+      all months
+                with adjustments  corrected records
+      sales               150.00             150.00
+      expenses             60.00              60.00
+      net                  90.00              90.00
+      """)
+  })
+}
+
+test "a report shows that a close was interrupted" with scenarios {
+  with_books(() => {
+    _ = start_writer("edit s1 amount=110")
+    start_close("40s").signal(:kill)
+    expect run_command("b report 2027-01").stdout
+      .starts_with("2027-01: closing, with a grace period until ")
+    expect run_command("b report 2027-02").stdout.starts_with("2027-02: open\n")
+  })
+}

@@ -16,7 +16,11 @@ fn is_printable(text: Str) -> Bool {
   true
 }
 
-pub type Kind = sale | expense
+// `sign` is how the kind counts toward the net total.
+pub table Kind | plural: Str | sign: Int {
+  sale         | "sales"     | 1
+  expense      | "expenses"  | -1
+}
 
 // What a month's records are totaled by.
 pub data Account { kind: Kind, category: Name }
