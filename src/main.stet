@@ -3,7 +3,7 @@ import cli
 import io
 import system
 import time { YearMonth }
-import ./books { Refusal }
+import ./books { Books, Refusal }
 import ./drafts { Misfit }
 import ./journal { Trouble }
 import ./listings
@@ -22,7 +22,10 @@ type Command =
   | run(script: cli.File?, RunOptions)     // run a script's transactions, or standard input's
   | close(month: YearMonth, CloseOptions)  // close a month, or resume an interrupted close
   | report(month: YearMonth?)              // show totals, as closed and as corrected
-  | records(month: YearMonth?)             // list the records
+  | records(month: YearMonth?)             // list the records, as corrected
+  | snapshot(month: YearMonth)             // list a closed month's records, as closed
+  | adjustments(month: YearMonth?)         // list the adjustments booked in a month, or made to it
+  | history(id: Name)                      // list every change to a record
 
 data RunOptions {
   author: Name = "unnamed",  // who is making these changes
@@ -107,6 +110,14 @@ fn close(folder: Path, month: YearMonth, grace: Grace?) {
   }
 }
 
+fn print_snapshot(books: Books, month: YearMonth) {
+  if not books.ledger.is_closed(month) {
+    fail Stop { failure: :refused, message: "{month} isn't closed" }
+  }
+
+  print(listings.sealed_records(books, month))
+}
+
 fn run(folder: Path, command: Command) {
   match command {
     :init => store.create(folder)
@@ -115,6 +126,9 @@ fn run(folder: Path, command: Command) {
     :report(some(month)) => print(report.one_month(Store.open(folder).books, month))
     :report(none) => print(report.all_months(Store.open(folder).books))
     :records(month) => print(listings.current_records(Store.open(folder).books, month))
+    :snapshot(month) => print_snapshot(Store.open(folder).books, month)
+    :adjustments(month) => print(listings.adjustments(Store.open(folder).books, month))
+    :history(id) => print(listings.history(Store.open(folder).books, id))
   }
 }
 

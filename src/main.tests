@@ -275,3 +275,37 @@ test "a report shows that a close was interrupted" with scenarios {
     expect run_command("b report 2027-02").stdout.starts_with("2027-02: open\n")
   })
 }
+
+test "a closed month's snapshot has its records as they were" with scenarios {
+  with_books(() => {
+    expect transact("edit s1 amount=105\nedit s2 memo=birthday") == printed("committed #2")
+    expect run_command("b snapshot 2027-01") == stopped(1, "2027-01 isn't closed")
+    at_close = run_command("b records 2027-01")
+    expect run_command("b close 2027-01").stdout == closed
+    expect transact("delete s1\nedit s2 memo=\nadd s3 2027-01-09 sale tea 1") == adjusted(3)
+    expect run_command("b snapshot 2027-01") == at_close
+  })
+}
+
+test "an adjustment is linked to its record, its month and its transaction" with scenarios {
+  with_books(() => {
+    close_and_correct()
+    expect transact("edit s1 amount=110") == printed("committed #3")
+    on = time.date(Clock.now())
+    expect run_command("b adjustments {each("", "2027-01", "2027-02")}") == printed("""
+      #  on          by          booked in  as                  id  date        kind     category   amount  memo
+      2  {on}  bookkeeper  2027-02    adjusting reversal  s1  2027-01-05  sale     bread     -100.00  market stall
+      2  {on}  bookkeeper  2027-02    adjusting entry     s1  2027-01-05  sale     bread      110.00  market stall
+      2  {on}  bookkeeper  2027-02    adjusting reversal  s2  2027-01-20  sale     cake       -40.00
+      2  {on}  bookkeeper  2027-02    adjusting entry     s2  2027-01-20  sale     bread       40.00
+      2  {on}  bookkeeper  2027-02    adjusting reversal  e1  2027-01-31  expense  rent       -60.00
+      """)
+    expect run_command("b adjustments 2027-03").stdout.lines().size == 1
+    expect run_command("b history e1") == printed("""
+      #  on          by          booked in  as                  id  date        kind     category  amount  memo
+      1  {on}  owner       2027-01    entry               e1  2027-01-31  expense  rent       60.00
+      2  {on}  bookkeeper  2027-02    adjusting reversal  e1  2027-01-31  expense  rent      -60.00
+      2  {on}  bookkeeper  2027-02    entry               e1  2027-02-01  expense  rent       60.00
+      """)
+  })
+}
