@@ -1,5 +1,10 @@
 // These tests run the real main on a simulated machine.
-import server/scenarios { CommandResult, HostProcess, run_command, start_command, wait, write_file }
+import sim
+import tasks
+import server/scenarios {
+  CommandResult, HostProcess, check_all_or_nothing, check_concurrent, power_loss, run_command,
+  start_command, wait, write_file,
+}
 
 const opening = """
   begin
@@ -307,5 +312,118 @@ test "an adjustment is linked to its record, its month and its transaction" with
       2  {on}  bookkeeper  2027-02    adjusting reversal  e1  2027-01-31  expense  rent      -60.00
       2  {on}  bookkeeper  2027-02    entry               e1  2027-02-01  expense  rent       60.00
       """)
+  })
+}
+
+const correction = "begin\nedit s1 amount=110\nedit e1 date=2027-02-01\ncommit\n"
+const import_batch = "begin\nadd i1 2027-01-10 sale web 1\nadd i2 2027-01-11 sale web 2\ncommit\n"
+
+test "whatever fails, a transaction is saved whole or not at all" with scenarios {
+  with_books(() => {
+    if each(true, false) { expect run_command("b close 2027-01").stdout == closed }
+    check_all_or_nothing(
+      "b run",
+      input: correction,
+      reads: ["b report", "b records"],
+      ignored_files: ["b/journal", "b/head"],
+    )
+  })
+}
+
+test "whatever fails, new books can still be started" with scenarios {
+  scenarios.run(main, autostart: false, () => check_all_or_nothing("b init", reads: ["b report"]))
+}
+
+// A close isn't all or nothing, since it may stop at its barrier.
+test "whatever interrupts a close, closing again gives the same month" with scenarios {
+  with_books(() => {
+    expected = run_command("b report 2027-01").stdout
+    first = simulate(() => run_command("b close 2027-01 --grace 1s"))
+    if first.exit_code == 0 {
+      power_loss()
+      expect run_command("b report 2027-01").stdout.starts_with("2027-01: closed")
+    }
+
+    expect run_command("b close 2027-01").stdout == closed
+    expect column(run_command("b report 2027-01").stdout, :booked) == column(expected, :booked)
+    expect run_command("b run", input: correction) == adjusted(2)
+  })
+}
+
+table Concurrent | arguments: Str    | input: Str {
+  correct        | "b run"           | correction
+  add_batch      | "b run"           | import_batch
+  close          | "b close 2027-01" | ""
+  list           | "b records"       | ""
+}
+
+test "two commands at once act as if one ran after the other" (
+  first: Concurrent,
+  second: Concurrent,
+) with scenarios {
+  with_books(() => {
+    check_concurrent(
+      first.arguments,
+      second.arguments,
+      reads: ["b report"],
+      busy: ["someone else changed record"],  // The loser of a conflict is run again.
+      first_input: first.input,
+      second_input: second.input,
+    )
+  })
+}
+
+table Column | from_end: Int {
+  booked     | 3
+  corrected  | 1
+}
+
+// Reads one column of a month's report, without its zeros.
+fn column(month_report: Str, wanted: Column) -> Map<Text, Text> {
+  var cells = Map<Text, Text>()
+  for line in month_report.lines()[2..] {
+    words = line.words().list()
+    cell = words[words.size - wanted.from_end]
+    if cell != "0.00" { cells[words[0]] = cell }
+  }
+
+  cells
+}
+
+test "the owner, the bookkeeper and the importer work at once, while things fail" with scenarios {
+  with_books(() => {
+    sim.set_max_delay(500ms)
+    commands: [(Str, Str)] = [
+      ("b run", correction.replace("commit", "pause 200ms\ncommit")),
+      ("b run", import_batch),
+      ("b close 2027-01 --grace 300ms", ""),
+      ("b report 2027-01", ""),
+    ]
+    results = simulate(
+      () => tasks.map_index(commands.size, at => run_command(commands[at].0, input: commands[at].1))
+    )
+    power_loss()
+    expect run_command("b close 2027-01").exit_code == 0
+    final_report = run_command("b report 2027-01").stdout
+    if results[3].stdout.starts_with("2027-01: closed") {
+      expect column(results[3].stdout, :booked) == column(final_report, :booked)
+    }
+
+    for wanted in Column.all {
+      cells = column(final_report, wanted)
+      has_correction = cells.get("bread") == "110.00"
+      has_batch = cells.has("web")
+      expect cells.get("bread") == if has_correction { "110.00" } else { "100.00" }
+      expect cells.has("rent") == not has_correction
+      expect not has_batch or cells.get("web") == "3.00"
+      for (reply, is_there) in [
+        (results[0].stdout, has_correction),
+        (results[1].stdout, has_batch),
+      ] {
+        if reply.starts_with("committed") {
+          expect is_there == (wanted is :corrected or not reply.contains("adjustments"))
+        }
+      }
+    }
   })
 }
