@@ -1,6 +1,7 @@
 // These tests run the real main on a simulated machine.
 import sim
 import tasks
+import ./model { Edit, Model, Work }
 import server/scenarios {
   CommandResult, HostProcess, check_all_or_nothing, check_concurrent, power_loss, run_command,
   start_command, wait, write_file,
@@ -423,6 +424,68 @@ test "the owner, the bookkeeper and the importer work at once, while things fail
         if reply.starts_with("committed") {
           expect is_there == (wanted is :corrected or not reply.contains("adjustments"))
         }
+      }
+    }
+  })
+}
+
+type Timing = before_the_close | within_grace | after_grace | after_the_barrier | killed
+
+data Writer { timing: Timing, edits: [Edit; 2] }
+data Round { writers: [Writer; 3], is_interrupted: Bool }
+data InFlight { timing: Timing, work: Work, process: HostProcess }
+
+fn launch(books: Model, writer: Writer) -> InFlight {
+  work = books.plan(writer.edits)
+  InFlight { timing: writer.timing, work, process: start_writer(work.script) }
+}
+
+fn land(edit books: Model, flights: [InFlight], timing: Timing) {
+  for flight in flights.filter(flight => flight.timing == timing) {
+    expected_code = if books.commit(flight.work) { 0 } else { 4 }
+    expect finish_writer(flight.process).exit_code == expected_code
+  }
+}
+
+fn play_round(edit books: Model, month: Int, round: Round) {
+  var flights = round.writers
+    .filter(writer => writer.timing != :after_the_barrier)
+    .map(writer => launch(books, writer))
+  land(edit books, flights, :before_the_close)
+
+  closer = start_command("b close 2027-0{month} --grace 8s")
+  is_awaited = flights.any(
+    flight => flight.timing != :before_the_close
+      and flight.work.months.any(touched => touched <= month)
+  )
+  expect (closer.wait_for_exit(1s) is none) == is_awaited
+  if round.is_interrupted { closer.signal(:kill) }
+  for writer in round.writers {
+    if writer.timing == :after_the_barrier { flights.push(launch(books, writer)) }
+  }
+
+  for flight in flights {
+    if flight.timing == :killed { flight.process.signal(:kill) }
+  }
+
+  land(edit books, flights, :within_grace)
+  expect run_command("b close 2027-0{month}").exit_code == 0
+  books.close_next()
+  land(edit books, flights, :after_grace)
+  land(edit books, flights, :after_the_barrier)
+}
+
+test "three months of overlapping work match a plain model" (rounds: [Round; 3]) with scenarios {
+  set_time_limit(120s)
+  scenarios.run(main, autostart: false, () => {
+    expect run_command("b init") == CommandResult {}
+    var books = Model {}
+    for at, round in rounds {
+      play_round(edit books, at + 1, round)
+      for month in 1..=4 {
+        shown = run_command("b report 2027-0{month}").stdout
+        expect column(shown, :booked) == model.cells(books.booked(month))
+        expect column(shown, :corrected) == model.cells(books.corrected(month))
       }
     }
   })
