@@ -13,6 +13,9 @@ import ./script { Mistake }
 import ./session { Misstep, Session }
 import ./store { Grace, Store }
 
+// Every write to the books goes through `Store.record`, which checks it.
+claim never uses journal.Journal.append except [Store.record]
+
 // Keeps a shop's sales and expenses in the folder BOOKS, and closes a month while others are still
 // editing it.
 data Options { folder: cli.File, command: Command }

@@ -61,6 +61,11 @@ fn Store.take_turn(edit self) -> io.Lock {
 
 // Every change to the books goes through here, during a turn.
 fn Store.record(edit self, take event: Event, _turn: io.Lock) {
+  // Nothing is saved that the books would refuse, or that the next run would read differently.
+  claim before Journal.append(_, line) {
+    (old @books).refusal(old event) is none and json.spells(line, old event)
+  }
+
   if @books.refusal(event) is some(refusal) { fail refusal }
   @journal.append(json.encode(event))
   @books.apply(event)
