@@ -4,7 +4,7 @@ import io
 import json
 import tasks
 import time { YearMonth }
-import ./books { Barrier, Books, Commit, Entry, Event, Refusal, Seal }
+import ./books { Barrier, Books, Commit, Event, Refusal, Seal }
 import ./drafts { Action }
 import ./holds { Hold }
 import ./journal { Journal, Trouble }
