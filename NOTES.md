@@ -19,3 +19,27 @@
    crashes. The same goes for a close, which can always be finished.
 6. Nobody's edit is silently overwritten by someone who hadn't seen it.
 7. Damaged books are refused, and never reported as if they were whole.
+
+## Other rules
+- A transaction touches a month from its first `add`, `edit` or `delete` of a record that's dated in
+  it, before or after the change. `begin` alone touches nothing. Editing a closed month touches the
+  next open one too, since that books the adjustment.
+- A transaction that first touches a month after its barrier waits at `commit` for the seal. One that
+  touches only later months never waits.
+- A close doesn't wait for a writer that has died or rolled back.
+- If the closer dies, the barrier stands, and a writer who is waiting on it finishes the close.
+- A resumed close keeps its deadline. `--grace` can bring that forward, and never extends it. A grace
+  period is at most a year, and goes by the machine's clock.
+- Closing a closed month succeeds and changes nothing.
+- A close covers all earlier months too. It's refused if an earlier open month has a total that isn't
+  zero. After the first close, it's also refused if it passes over months to reach an empty one.
+  9999-12 can't be closed.
+- A record that's added with a date in a closed month is an adjustment, as is any edit to one, even
+  of its memo. An edit that changes nothing isn't listed.
+- Ids and categories are compared exactly, with their case. A deleted record's id can be used again.
+- Amounts are whole cents in one currency, and are never rounded.
+- A script that ends inside a transaction fails, and that transaction is rolled back.
+- After a kill or exit code 3, the last transaction may have been saved without being reported.
+  `history` shows whether it was.
+- An older `head` can't be told from an older backup. If one is put back by itself, the next write
+  discards the rest of the journal.
