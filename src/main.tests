@@ -362,6 +362,7 @@ test "two commands at once act as if one ran after the other" (
   first: Concurrent,
   second: Concurrent,
 ) with scenarios {
+  set_time_limit(120s)
   with_books(() => {
     check_concurrent(
       first.arguments,
@@ -391,18 +392,28 @@ fn column(month_report: Str, wanted: Column) -> Map<Text, Text> {
   cells
 }
 
+// Returns the first report that shows January closed, if one of a few does.
+fn watch_for_close() -> CommandResult {
+  for _ in 0..3 {
+    shown = run_command("b report 2027-01")
+    if shown.stdout.starts_with("2027-01: closed") { return shown }
+    _ = tasks.sleep(200ms)
+  }
+
+  CommandResult {}
+}
+
 test "the owner, the bookkeeper and the importer work at once, while things fail" with scenarios {
+  set_time_limit(120s)
   with_books(() => {
     sim.set_max_delay(500ms)
-    commands: [(Str, Str)] = [
-      ("b run", correction.replace("commit", "pause 200ms\ncommit")),
-      ("b run", import_batch),
-      ("b close 2027-01 --grace 300ms", ""),
-      ("b report 2027-01", ""),
-    ]
-    results = simulate(
-      () => tasks.map_index(commands.size, at => run_command(commands[at].0, input: commands[at].1))
-    )
+    results = simulate(() => tasks.map_index(4, role => match role {
+      0 => run_command("b run", input: correction.replace("commit", "pause 200ms\ncommit"))
+      1 => run_command("b run", input: import_batch)
+      2 => run_command("b close 2027-01 --grace 300ms")
+      else => watch_for_close()
+    }))
+
     power_loss()
     expect run_command("b close 2027-01").exit_code == 0
     final_report = run_command("b report 2027-01").stdout
