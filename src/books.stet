@@ -85,6 +85,19 @@ pub fn Books.apply(edit self, take event: Event) {
   claim fails == ((old self).refusal(old event) is not none)
   claim if fails { identical(self, old self) }
 
+  // A commit is refused only for its own reasons, and otherwise makes exactly its changes.
+  claim if old event is :commit(commit) { fails == ((old self).commit_refusal(commit) is not none) }
+  claim if succeeds and old event is :commit(commit) {
+    every id: Name {
+      @ledger.records.get(id)
+        == if commit.changes.get(id) is some(change) {
+          change.after
+        } else {
+          (old @ledger.records).get(id)
+        }
+    }
+  }
+
   // Only a seal closes a month, and only a commit changes a record or a total.
   claim old event is :seal(_) or @ledger.first_open == old @ledger.first_open
   claim old event is :commit(_)
