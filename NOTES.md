@@ -41,5 +41,8 @@
 - A script that ends inside a transaction fails, and that transaction is rolled back.
 - After a kill or exit code 3, the last transaction may have been saved without being reported.
   `history` shows whether it was.
-- An older `head` can't be told from an older backup. If one is put back by itself, the next write
-  discards the rest of the journal.
+- An older `head` that's put back by itself loses nothing, since each event has a receipt in the
+  journal. A command that's running at the time may stop with exit code 3. An event whose receipt was
+  lost to a crash or a failing disk, or that was saved before there were receipts, relies on the head
+  alone until the next write.
+- An older `head` and `journal` together are an older backup, and are read as one.

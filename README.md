@@ -68,7 +68,8 @@ can be tried again. A script stops at its first failure, and keeps its earlier c
 
 ## The files
 `journal` has a line of JSON for each commit, barrier and seal, and `head` has the size and checksum
-of the part that counts. `holds/` has only locks. To back up books that are in use, copy `head` and
+of the part that counts. Each saved head is also added to the journal as a receipt, so an older `head`
+can't hide later events. `holds/` has only locks. To back up books that are in use, copy `head` and
 then `journal`, and always restore both. Keep them on a local disk.
 
 Each command replays the whole journal. With a million records, a report takes under a second and

@@ -32,26 +32,100 @@ test "a reader gets each line once" {
 
 test "an unfinished write is ignored, and then replaced" {
   var journal = with_two_lines()
-  io.save("books/journal", "one\ntwo\na long line that never counted\n")
+  whole = io.read_text("books/journal")
+  io.save("books/journal", "{whole}a long line that never counted{".".repeat(99)}\n")
   expect all_lines() == ["one", "two"]
   journal.append("three")
-  expect io.read_text("books/journal") == "one\ntwo\nthree\n"
+  expect io.read_text("books/journal") == "{whole}three\n{io.read_text("books/head")}\n"
 }
 
-test "any changed or lost byte is noticed" {
-  _ = with_two_lines()
-  path: Path = if each(true, false) { "books/journal" } else { "books/head" }
+test "any changed or lost byte that the head counts is noticed, and no other matters" {
+  journal = with_two_lines()
+  is_journal = each(true, false)
+  path: Path = if is_journal { "books/journal" } else { "books/head" }
   whole = io.read(path)
   for at in 0..whole.size {
-    io.save(path, whole[..at])
-    expect all_lines() fails Trouble.damaged(_)
-    for bit in 0..8 {
-      var damaged = copy whole
-      damaged[at] ^= 1 << bit
+    var versions = [copy whole[..at]] + List.filled(8, whole)
+    for bit in 0..8 { versions[bit + 1][at] ^= 1 << bit }
+    for damaged in versions {
       io.save(path, damaged)
-      expect all_lines() fails Trouble.damaged(_)
+      if is_journal and at >= journal.head.size {
+        expect all_lines() == ["one", "two"]
+      } else {
+        expect all_lines() fails Trouble.damaged(_)
+      }
     }
   }
+}
+
+// Returns the head from before each of three lines.
+fn older_heads() -> List<List<u8>> {
+  io.make_folders("books")
+  create("books")
+  var journal = Journal.at_start("books"), heads = List<List<u8>>()
+  for line in ["one", "two", "three"] {
+    heads.push(io.read("books/head"))
+    journal.append(line)
+  }
+
+  heads
+}
+
+test "an older head loses no line, even after a power cut or beside an unfinished one" {
+  older = older_heads()[each(0..3)]
+  match each(0..3) {
+    0 => {}
+    1 => Disk.restart(each(0..10))
+    else => io.save("books/journal", io.read_text("books/journal") + "never counted\n")
+  }
+
+  io.save("books/head", older)
+  var journal = Journal.at_start("books")
+  expect journal.new_lines() == ["one", "two", "three"]
+  expect journal.new_lines() == []
+  journal.append("four")
+  expect all_lines() == ["one", "two", "three", "four"]
+}
+
+test "damage past an older head is noticed" {
+  io.save("books/head", older_heads()[0])
+  damaged = io.read_text("books/journal").replace(each("one", "two", "three"), each("ten", ""))
+  io.save("books/journal", damaged)
+  expect all_lines() fails Trouble.damaged(_)
+}
+
+test "a run whose own head was put back doesn't write over later lines" {
+  var stale = with_two_lines(), other = Journal.at_start("books")
+  older = io.read("books/head")
+  _ = other.new_lines()
+  other.append("three")
+  io.save("books/head", older)
+  expect stale.append("four") fails Trouble.damaged("an older head was put back during this run")
+  expect all_lines() == ["one", "two", "three"]
+}
+
+test "a receipt whose sync failed doesn't endanger the next line" {
+  var journal = with_two_lines()
+  long = "x".repeat(4096 - 10 - io.read("books/journal").size)  // Its receipt begins a new block.
+  Fs.syncs_before_failure = 3
+  journal.append(long)
+  expect Fs.has_met_fault
+  Fs.syncs_before_failure = none
+  journal.append("four")
+  Disk.restart(each(0..10))
+  expect all_lines() == ["one", "two", long, "four"]
+}
+
+test "a journal from before there were receipts is read, and gets them" {
+  io.make_folders("books")
+  older = json.encode(Head { size: 4, checksum: crc.crc32c(0, "one\n") })
+  io.save("books/head", older)
+  io.save("books/journal", "one\n")
+  var journal = Journal.at_start("books")
+  expect journal.new_lines() == ["one"]
+  journal.append("two")
+  io.save("books/head", older)
+  expect all_lines() == ["one", "two"]
 }
 
 test "a journal without its head is neither read nor started afresh" {

@@ -4,7 +4,7 @@ import tasks
 import ./model { Edit, Model, Work }
 import server/scenarios {
   CommandResult, HostProcess, check_all_or_nothing, check_concurrent, power_loss, run_command,
-  start_command, wait, write_file,
+  read_file, start_command, wait, write_file,
 }
 
 const opening = """
@@ -313,6 +313,54 @@ test "an adjustment is linked to its record, its month and its transaction" with
       2  {on}  bookkeeper  2027-02    adjusting reversal  e1  2027-01-31  expense  rent      -60.00
       2  {on}  bookkeeper  2027-02    entry               e1  2027-02-01  expense  rent       60.00
       """)
+  })
+}
+
+fn saved_head() -> Text { read_file("b/head") else panic("the books have a head") }
+
+test "an older head neither reopens a month nor loses a commit" with scenarios {
+  with_books(() => {
+    var heads: List<Text> = [saved_head()]
+    slow = start_writer("edit s1 amount=110")
+    closer = start_close("1m")
+    heads.push(saved_head())
+    expect finish_writer(slow) == printed("committed #2")
+    expect outcome(closer).stdout == closed
+    heads.push(saved_head())
+    expect transact("edit s2 amount=45") == adjusted(3)
+    (shown, history) = (run_command("b report"), run_command("b history s2"))
+
+    write_file("b/head", heads[each(0..3)])
+    expect run_command("b report") == shown
+    expect transact("delete e1") == adjusted(4)
+    expect run_command("b history s2") == history
+  })
+}
+
+test "a head that lacks only the seal doesn't reopen the month" with scenarios {
+  with_books(() => {
+    slow = start_writer("edit s1 amount=110")
+    closer = start_close("3s")
+    older = saved_head()
+    expect outcome(closer).stdout == closed_on_stragglers
+    write_file("b/head", older)
+    expect run_command("b report 2027-01").stdout.starts_with("2027-01: closed\n")
+    expect finish_writer(slow) == adjusted(2)
+  })
+}
+
+test "whatever fails, a write after an older head was put back loses nothing" with scenarios {
+  with_books(() => {
+    older = saved_head()
+    expect run_command("b close 2027-01").stdout == closed
+    write_file("b/head", older)
+    power_loss()
+    check_all_or_nothing(
+      "b run",
+      input: correction,
+      reads: ["b report", "b records"],
+      ignored_files: ["b/journal", "b/head"],
+    )
   })
 }
 
