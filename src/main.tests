@@ -68,6 +68,22 @@ test "committed records are there for the next run" with scenarios {
   })
 }
 
+test "an edit changes the fields that it names, and no others" with scenarios {
+  with_books(() => {
+    (fields, expected) = each(
+      ("date=2027-01-06", "2027-01-06 sale bread 100.00 market stall"),
+      ("kind=expense", "2027-01-05 expense bread 100.00 market stall"),
+      ("category=tea", "2027-01-05 sale tea 100.00 market stall"),
+      ("amount=7", "2027-01-05 sale bread 7.00 market stall"),
+      ("memo=y", "2027-01-05 sale bread 100.00 y"),
+      ("memo=", "2027-01-05 sale bread 100.00"),
+      ("amount=7 kind=expense amount=8", "2027-01-05 expense bread 8.00 market stall"),
+    )
+    expect transact("edit s1 {fields}") == printed("committed #2")
+    expect run_command("b records").stdout.lines()[1].words().list().join(" ") == "s1 {expected}"
+  })
+}
+
 test "a transaction that doesn't commit leaves nothing" with scenarios {
   with_books(() => {
     before = run_command("b records")

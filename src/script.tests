@@ -38,6 +38,29 @@ expect parse(
 expect parse(each("delete ''", "edit a category='a\tb'")) fails Mistake.bad_name
 expect parse("edit a memo=\u{1b}") fails Mistake.bad_memo
 
+test "any record that's written out is read as it was" (id: Name, record: Record) {
+  Record { date, account: Account { kind, category }, amount, memo } = record
+  added: List<Text> = ["add", id, "{date}", kind.name, category, "{amount}", memo]
+  expect parse(shlex.join(added)) == :change(id, :add(record))
+
+  edited: List<Text> = [
+    "edit",
+    id,
+    "date={date}",
+    "kind={kind.name}",
+    "category={category}",
+    "amount={amount}",
+    "memo={memo}",
+  ]
+  expect parse(shlex.join(edited)) == :change(id, :amend([
+    :date(date),
+    :kind(kind),
+    :category(category),
+    :amount(amount),
+    :memo(memo),
+  ]))
+}
+
 test "any line is read or refused" (line: List<u8>) {
   _ = parse(line) catch Mistake(_) {}
 }
