@@ -79,6 +79,52 @@ pub type Books {
     }
   }
 
+spec fn is_open_through(books: Books, month: YearMonth, last: YearMonth) -> Bool {
+  month <= last and not ledger.is_before(month, books.ledger.first_open)
+}
+
+spec fn is_zero(figures: Figures) -> Bool {
+  figures.recorded == 0 and figures.adjustments == 0 and figures.corrections == 0
+}
+
+// A standing barrier can only be set again, with the same deadline or a sooner one. A new one needs
+// an open month that isn't the calendar's last, and no total in an open month before it. After the
+// first close, it may pass over months only to reach one that has a total.
+spec fn may_set(books: Books, barrier: Barrier) -> Bool {
+  if books.barrier is some(standing) {
+    return barrier.month == standing.month and barrier.deadline <= standing.deadline
+  }
+
+  month = barrier.month
+  first_open = books.ledger.first_open
+  not ledger.is_before(month, first_open)
+    and not (month.year == 9999 and month.month == 12)
+    and (every line, figures in books.ledger.figures {
+      line.month >= month or ledger.is_before(line.month, first_open) or is_zero(figures)
+    })
+    and (first_open is none
+      or first_open == month
+      or any line, figures in books.ledger.figures { line.month == month and not is_zero(figures) })
+}
+
+// A snapshot has every total but the zeros, of the open months up to this one, and nothing else.
+spec fn is_snapshot(books: Books, month: YearMonth, snapshot: Map<Line, Figures>) -> Bool {
+  every line: Line {
+    figures = ledger.figures_at(books.ledger.figures, line)
+    if is_open_through(books, line.month, month) and not is_zero(figures) {
+      snapshot.get(line) == figures
+    } else {
+      not snapshot.has(line)
+    }
+  }
+}
+
+spec fn may_seal(books: Books, seal: Seal) -> Bool {
+  books.barrier is some(barrier)
+    and barrier.month == seal.month
+    and is_snapshot(books, seal.month, seal.snapshot)
+}
+
 pub fn Books.new() -> Books { Books {} }
 
 pub fn Books.apply(edit self, take event: Event) {
@@ -96,6 +142,18 @@ pub fn Books.apply(edit self, take event: Event) {
           (old @ledger.records).get(id)
         }
     }
+  }
+
+  // A barrier stands from when it's accepted until its seal, which closes its month and no later
+  // one.
+  claim match old event {
+    :commit(_) => @barrier == old @barrier
+    :barrier(barrier) => succeeds == may_set(old self, barrier) and (fails or @barrier == barrier)
+    :seal(seal) => succeeds == may_seal(old self, seal)
+      and (fails
+        or @barrier is none
+          and @ledger.first_open is some(first)
+          and 12 * first.year + first.month == 12 * seal.month.year + seal.month.month + 1)
   }
 
   // Only a seal closes a month, and only a commit changes a record or a total.
@@ -175,6 +233,8 @@ pub fn Books.month_to_hold(self, touched: YearMonth) -> YearMonth {
 
 // A close can't be undone, so a month that's probably mistyped is refused.
 fn Books.barrier_refusal(self, barrier: Barrier) -> Refusal? {
+  claim (result is none) == may_set(self, barrier)
+
   month = barrier.month
   if @ledger.is_closed(month) { return :already_closed(month) }
   if @barrier is some(standing) {
@@ -193,6 +253,8 @@ fn Books.barrier_refusal(self, barrier: Barrier) -> Refusal? {
 }
 
 fn Books.seal_refusal(self, seal: Seal) -> Refusal? {
+  claim (result is none) == may_seal(self, seal)
+
   if @barrier?.month != seal.month { return :no_barrier }
   if seal.snapshot != @snapshot(seal.month) { return :wrong_snapshot }
   none
@@ -200,6 +262,8 @@ fn Books.seal_refusal(self, seal: Seal) -> Refusal? {
 
 // Returns the totals that closing this month would seal.
 pub fn Books.snapshot(self, month: YearMonth) -> Map<Line, Figures> {
+  claim is_snapshot(self, month, result)
+
   var snapshot = Map<Line, Figures>()
   for line, figures in @ledger.figures {
     if line.month <= month and not @ledger.is_closed(line.month) and figures != Figures {} {
