@@ -18,13 +18,36 @@ pub fn acquire(folder: Path, month: YearMonth) -> Hold {
 // A hold on an earlier month counts too, even if that's closed, since the transaction's adjustments
 // would be booked in the next open one.
 pub fn any_through(folder: Path, last: YearMonth) -> Bool {
-  names = io.list_names("{folder}/holds") catch io.Error { reason: :missing, .. } { return false }
-  for name in names {
-    if YearMonth.parse(name) is some(month) and month <= last {
-      _probe = io.lock("{folder}/holds/{month}/", 0s) catch io.Error { reason: :busy, .. } {
-        return true
+  // The answer is yes only for a month up to this one, and no only if each of those was free.
+  claim if succeeds and result {
+    any is_held(_, month) returned true { month <= last }
+  }
+
+  claim if succeeds and not result {
+    after io.list_names(_) returned names {
+      every name in names {
+        if YearMonth.parse(name) is some(month) and month <= last {
+          any is_held(_, asked) returned false { asked == month }
+        }
       }
     }
+  }
+
+  names = io.list_names("{folder}/holds") catch io.Error { reason: :missing, .. } { return false }
+  for name in names {
+    if YearMonth.parse(name) is some(month) and month <= last and is_held(folder, month) {
+      return true
+    }
+  }
+
+  false
+}
+
+fn is_held(folder: Path, month: YearMonth) -> Bool {
+  claim if succeeds { result == not (io.lock returned _) }
+
+  _probe = io.lock("{folder}/holds/{month}/", 0s) catch io.Error { reason: :busy, .. } {
+    return true
   }
 
   false

@@ -5,6 +5,7 @@ import system
 import time { YearMonth }
 import ./books { Books, Refusal }
 import ./drafts { Misfit }
+import ./holds
 import ./journal { Trouble }
 import ./listings
 import ./records { Name }
@@ -15,6 +16,16 @@ import ./store { Grace, Store }
 
 // Every write to the books goes through `Store.record`, which checks it.
 claim never uses journal.Journal.append except [Store.record]
+
+// A month is sealed only once nobody holds it, or its deadline has passed.
+claim before Store.record(opened, event, _) {
+  if event is :seal(seal) {
+    opened.books.barrier is some(barrier)
+      and barrier.month == seal.month
+      and ((last holds.any_through(_, month) returned false and month == barrier.month)
+        or (last Clock.now returned now and now >= barrier.deadline))
+  }
+}
 
 // Keeps a shop's sales and expenses in the folder BOOKS, and closes a month while others are still
 // editing it.

@@ -181,6 +181,21 @@ test "a writer that outlasts the grace period falls after the close" with scenar
   })
 }
 
+test "the grace period is 30 seconds unless it's set" with scenarios {
+  with_books(() => {
+    slow = start_writer("edit s1 amount=110")
+    closer = start_command("b close 2027-01")
+    expect closer.wait_for_exit(29900ms) is none
+    if each(true, false) {
+      expect finish_writer(slow) == printed("committed #2")
+      expect outcome(closer).stdout == closed
+    } else {
+      expect closer.wait_for_exit(400ms) == 0 and closer.stdout() == closed_on_stragglers
+      expect finish_writer(slow) == adjusted(2)
+    }
+  })
+}
+
 test "a close doesn't wait for a writer that died, rolled back or came later" with scenarios {
   with_books(() => {
     early = start_writer("edit s1 amount=110")

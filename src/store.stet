@@ -66,6 +66,8 @@ fn Store.record(edit self, take event: Event, _turn: io.Lock) {
     (old @books).refusal(old event) is none and json.spells(line, old event)
   }
 
+  claim if succeeds { Journal.append returned _ }
+
   if @books.refusal(event) is some(refusal) { fail refusal }
   @journal.append(json.encode(event))
   @books.apply(event)
@@ -89,6 +91,20 @@ pub fn Store.stage(edit self, edit transaction: Transaction, id: Name, action: A
 // Returns the transaction's number, or none if it has no changes. If a barrier holds it back, this
 // waits for the seal, and makes the seal itself if that's due, since the closer may have died.
 pub fn Store.commit(edit self, take transaction: Transaction) -> Int? {
+  // What's saved is the transaction's own work, with the month that it really holds and the time of
+  // the turn. It gets a number only once it's saved.
+  claim before Store.record(_, event, _) {
+    if event is :commit(commit) {
+      identical(commit.changes, old transaction.changes)
+        and old transaction.hold?.month == commit.held
+        and any Clock.now returned now { now == commit.at }
+    }
+  }
+
+  claim if succeeds and result is not none {
+    last Store.record(_, event, _) returned _ and event is :commit(_)
+  }
+
   var commit = Commit {
     author: transaction.author,
     at: Clock.now(),
@@ -113,6 +129,14 @@ pub fn Store.commit(edit self, take transaction: Transaction) -> Int? {
 // Sets the month's barrier, unless it's already closed. If the barrier is there from an interrupted
 // close, its deadline stands, unless this grace period would end sooner.
 pub fn Store.begin_close(edit self, month: YearMonth, grace: Grace?) {
+  // The deadline is the end of the grace period, which README.md gives as 30s unless it's set.
+  claim before Store.record(_, event, _) {
+    event is :barrier(barrier)
+      and barrier.month == month
+      and last Clock.now returned now
+      and barrier.deadline == now + (grace else 30s)
+  }
+
   turn = @take_turn()
   if @books.ledger.is_closed(month) { return }
   deadline = Clock.now() + (grace else default_grace)
@@ -142,6 +166,16 @@ pub fn Store.finish_close(edit self, month: YearMonth, waiting: fn(Moment)) {
 
 // Seals the closing month if its writers have finished, or their time is up.
 fn Store.try_to_seal(edit self, turn: io.Lock) -> Bool {
+  // It gives up only while there's someone to wait for, and the books never refuse its seal.
+  claim if succeeds and not result {
+    holds.any_through returned true
+      and old @books.barrier is some(barrier)
+      and last Clock.now returned now
+      and now < barrier.deadline
+  }
+
+  claim if fails Refusal(_) { old @books.barrier is none }
+
   Barrier { month, deadline } = @books.barrier else fail Refusal.no_barrier
   now = Clock.now()
   has_stragglers = holds.any_through(@folder, month)
