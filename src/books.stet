@@ -78,6 +78,9 @@ pub type Books {
       }
     }
   }
+  claim every method {
+    ledger.keeps_closed_subtotals(old @ledger.figures, @ledger.figures, old @ledger.first_open)
+  }
 
 spec fn is_open_through(books: Books, month: YearMonth, last: YearMonth) -> Bool {
   month <= last and not ledger.is_before(month, books.ledger.first_open)

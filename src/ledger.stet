@@ -1,7 +1,7 @@
 // The records, and each month's totals. This module is pure, and is the only one that can change
 // a total.
 import time { YearMonth }
-import ./records { Account, Changes, Name, Record }
+import ./records { Account, Changes, Kind, Name, Record }
 
 // Wide enough that no number of amounts can overflow it.
 pub type Cents = i128
@@ -43,6 +43,14 @@ pub type Ledger {
     booked_total(@figures, account)
       == @records.values().sum(record => share_of_account(record, account))
   }
+  // Both hold of the subtotals too.
+  claim every month: YearMonth, kind: Kind {
+    subtotal(@figures, month, kind, :recorded) + subtotal(@figures, month, kind, :corrections)
+      == dated_total(@records, month, kind)
+  }
+  claim every kind: Kind {
+    booked_total_of_kind(@figures, kind) == total_of_kind(@records, kind)
+  }
   // A closed month stays closed, and its totals as closed never change.
   claim every method {
     every line: Line {
@@ -50,6 +58,9 @@ pub type Ledger {
         is_before(line.month, @first_open) and is_same_as_closed(old @figures, @figures, line)
       }
     }
+  }
+  claim every method {
+    keeps_closed_subtotals(old @figures, @figures, old @first_open)
   }
 
 pub spec fn is_before(month: YearMonth, limit: YearMonth?) -> Bool {
@@ -65,9 +76,7 @@ spec fn share_of_account(record: Record, account: Account) -> Int {
 }
 
 spec fn belongs_on(record: Record, line: Line) -> Bool {
-  record.date.year == line.month.year
-    and record.date.month == line.month.month
-    and record.account == line.account
+  is_dated_in(record, line.month) and record.account == line.account
 }
 
 spec fn share_of_line(record: Record, line: Line) -> Int {
@@ -91,6 +100,64 @@ spec fn booked_total(figures: Map<Line, Figures>, account: Account) -> Int {
   figures.entry_list().sum(entry => {
     if entry.key.account == account { entry.value.recorded + entry.value.adjustments } else { 0 }
   })
+}
+
+pub type Column = recorded | adjustments | corrections
+
+pub spec fn cell(figures: Figures, column: Column) -> Int {
+  match column {
+    :recorded => figures.recorded
+    :adjustments => figures.adjustments
+    :corrections => figures.corrections
+  }
+}
+
+pub spec fn subtotal(
+  figures: Map<Line, Figures>,
+  month: YearMonth,
+  kind: Kind,
+  column: Column,
+) -> Int {
+  figures.entry_list().sum(entry => {
+    if entry.key.month == month and entry.key.account.kind == kind {
+      cell(entry.value, column)
+    } else {
+      0
+    }
+  })
+}
+
+pub spec fn keeps_closed_subtotals(
+  was: Map<Line, Figures>,
+  now: Map<Line, Figures>,
+  first_open: YearMonth?,
+) -> Bool {
+  every month: YearMonth, kind: Kind {
+    if is_before(month, first_open) {
+      subtotal(now, month, kind, :recorded) == subtotal(was, month, kind, :recorded)
+        and subtotal(now, month, kind, :adjustments) == subtotal(was, month, kind, :adjustments)
+    }
+  }
+}
+
+pub spec fn is_dated_in(record: Record, month: YearMonth) -> Bool {
+  record.date.year == month.year and record.date.month == month.month
+}
+
+pub spec fn dated_total(records: Map<Name, Record>, month: YearMonth, kind: Kind) -> Int {
+  records.values().sum(record => {
+    if is_dated_in(record, month) and record.account.kind == kind { record.amount.units } else { 0 }
+  })
+}
+
+pub spec fn booked_total_of_kind(figures: Map<Line, Figures>, kind: Kind) -> Int {
+  figures.entry_list().sum(entry => {
+    if entry.key.account.kind == kind { entry.value.recorded + entry.value.adjustments } else { 0 }
+  })
+}
+
+pub spec fn total_of_kind(records: Map<Name, Record>, kind: Kind) -> Int {
+  records.values().sum(record => if record.account.kind == kind { record.amount.units } else { 0 })
 }
 
 // Only a closed month gets corrections, and only the next open one gets adjustments.
@@ -188,6 +255,19 @@ fn post(edit figures: Map<Line, Figures>, record: Record, cents: Cents, first_op
   }
 
   claim every line: Line { is_booked_in_turn(old figures, figures, line, first_open) }
+  claim keeps_closed_subtotals(old figures, figures, first_open)
+  claim every month: YearMonth, kind: Kind {
+    subtotal(figures, month, kind, :recorded) + subtotal(figures, month, kind, :corrections)
+      == subtotal(old figures, month, kind, :recorded)
+        + subtotal(old figures, month, kind, :corrections)
+        + if is_dated_in(record, month) and record.account.kind == kind { cents } else { 0 }
+  }
+
+  claim every kind: Kind {
+    booked_total_of_kind(figures, kind)
+      == booked_total_of_kind(old figures, kind)
+        + if record.account.kind == kind { cents } else { 0 }
+  }
 
   own = Line { month: record.month(), account: record.account }
   if first_open is some(first) and own.month < first {
