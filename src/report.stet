@@ -3,7 +3,8 @@ import time { YearMonth }
 import unicode
 import ./books { Books }
 import ./ledger { Cents, Figures }
-import ./records { Account, Kind }
+import ./records { Kind }
+import ./summary { Balance, Section, Summary }
 
 pub fn all_months(books: Books) -> Text {
   var months = Set.of(books.seals.map(seal => seal.month))
@@ -19,34 +20,19 @@ pub fn all_months(books: Books) -> Text {
 
 pub fn one_month(books: Books, month: YearMonth) -> Text {
   booked_title = if books.ledger.is_closed(month) { "as closed" } else { "so far" }
-  var rows: List<List<Text>> = [
-    ["", "recorded", "adjustments", booked_title, "corrections", "as corrected"],
-  ]
-  var net = Figures {}
-  for kind in Kind.all {
-    var total = Figures {}
-    for (account, figures) in accounts_of(books, month, kind) {
-      rows.push(row("  {account.category}", figures))
-      total.add(figures, 1)
-    }
-
-    rows.push(row(kind.plural, total))
-    net.add(total, kind.sign)
-  }
-
-  rows.push(row("net", net))
-  "{month}: {status(books, month)}\n" + number_table(rows)
+  titles: List<Text> = ["", "recorded", "adjustments", booked_title, "corrections", "as corrected"]
+  rows = summary_rows(summary.of_month(books.ledger.figures, month))
+  "{month}: {status(books, month)}\n" + number_table(titles, rows)
 }
 
-fn accounts_of(books: Books, month: YearMonth, kind: Kind) -> List<(Account, Figures)> {
-  var accounts = List<(Account, Figures)>()
-  for line, figures in books.ledger.figures {
-    if line.month == month and line.account.kind == kind and figures != Figures {} {
-      accounts.push((line.account, figures))
-    }
-  }
+fn summary_rows(shown: Summary) -> List<List<Text>> {
+  section_rows(shown.sales, :sale)
+    + section_rows(shown.expenses, :expense)
+    + [row("net", shown.net)]
+}
 
-  accounts.sorted_by(((account, _)) => account.category[..])
+fn section_rows(section: Section, kind: Kind) -> List<List<Text>> {
+  section.rows.map(it => row("  {it.category}", it.figures)) + [row(kind.plural, section.subtotal)]
 }
 
 fn status(books: Books, month: YearMonth) -> Text {
@@ -58,27 +44,20 @@ fn status(books: Books, month: YearMonth) -> Text {
   "open"
 }
 
-// The two columns are added up separately, one from the months' totals and one from the records.
 fn reconciliation(books: Books) -> Text {
-  var rows: List<List<Text>> = [["", "with adjustments", "corrected records"]]
-  var net_booked: Cents = 0, net_corrected: Cents = 0
-  for kind in Kind.all {
-    var booked: Cents = 0, corrected: Cents = 0
-    for line, figures in books.ledger.figures {
-      if line.account.kind == kind { booked += figures.booked() }
-    }
-
-    for _, record in books.ledger.records {
-      if record.account.kind == kind { corrected += record.amount.units }
-    }
-
-    rows.push([kind.plural, money(booked), money(corrected)])
-    net_booked += kind.sign * booked
-    net_corrected += kind.sign * corrected
+  sales = summary.reconcile(books.ledger.figures, books.ledger.records, :sale)
+  expenses = summary.reconcile(books.ledger.figures, books.ledger.records, :expense)
+  net = Balance {
+    with_adjustments: sales.with_adjustments - expenses.with_adjustments,
+    corrected_records: sales.corrected_records - expenses.corrected_records,
   }
 
-  rows.push(["net", money(net_booked), money(net_corrected)])
-  "all months\n" + number_table(rows)
+  rows = [balance_row("sales", sales), balance_row("expenses", expenses), balance_row("net", net)]
+  "all months\n" + number_table(["", "with adjustments", "corrected records"], rows)
+}
+
+fn balance_row(title: Str, balance: Balance) -> List<Text> {
+  [title, money(balance.with_adjustments), money(balance.corrected_records)]
 }
 
 fn row(title: Str, figures: Figures) -> List<Text> {
@@ -92,8 +71,8 @@ fn row(title: Str, figures: Figures) -> List<Text> {
   ]
 }
 
-fn number_table(rows: [List<Text>]) -> Text {
-  unicode.format_table(rows, [:left, :right, :right, :right, :right, :right])
+fn number_table(titles: List<Text>, rows: [List<Text>]) -> Text {
+  unicode.format_table([titles] + rows, [:left, :right, :right, :right, :right, :right])
 }
 
 pub fn money(cents: Cents) -> Text {
