@@ -2,7 +2,7 @@
 // events, so every run agrees. This module is pure.
 import json { Json }
 import time { YearMonth }
-import ./ledger { Figures, Ledger, Line }
+import ./ledger { Column, Figures, Ledger, Line }
 import ./records { Change, Changes, Name }
 
 pub type Event = commit(Commit) | barrier(Barrier) | seal(Seal)
@@ -28,9 +28,17 @@ pub data Entry { number: Int, commit: Commit, first_open: YearMonth? }
 
 // Returns the month that a change of this transaction was booked in, if it was an adjustment.
 pub fn Entry.adjustment_month(self, change: Change) -> YearMonth? {
-  first_open = try @first_open
+  spec is_late = (change.before is some(was) and ledger.is_before(was.month(), @first_open))
+    or (change.after is some(now) and ledger.is_before(now.month(), @first_open))
+  claim if is_late and change.before != change.after {
+    result == @first_open
+  } else {
+    result is none
+  }
+
   earliest = try change.earliest_month()
-  if earliest < first_open and change.before != change.after { first_open } else { none }
+  booked_in = ledger.booking_month(earliest, @first_open)
+  if booked_in != earliest and change.before != change.after { booked_in } else { none }
 }
 
 pub type Refusal =
@@ -69,6 +77,10 @@ pub type Books {
   pub readonly seals: List<Seal> = [],
 }
   claim @barrier is not some(barrier) or not ledger.is_before(barrier.month, @ledger.first_open)
+  // The entries account for every cell of the ledger.
+  claim every line: Line, column: Column {
+    ledger.cell_at(@ledger.figures, line, column) == total_effect(@entries, line, column)
+  }
   // No event reopens a month, or changes its totals as closed.
   claim every method {
     every line: Line {
@@ -81,6 +93,12 @@ pub type Books {
   claim every method {
     ledger.keeps_closed_subtotals(old @ledger.figures, @ledger.figures, old @ledger.first_open)
   }
+
+pub spec fn total_effect(entries: [Entry], line: Line, column: Column) -> Int {
+  entries.sum(
+    entry => ledger.net_effect(entry.commit.changes.entry_list(), entry.first_open, line, column)
+  )
+}
 
 spec fn is_open_through(books: Books, month: YearMonth, last: YearMonth) -> Bool {
   month <= last and not ledger.is_before(month, books.ledger.first_open)

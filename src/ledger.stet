@@ -1,7 +1,7 @@
 // The records, and each month's totals. This module is pure, and is the only one that can change
 // a total.
 import time { YearMonth }
-import ./records { Account, Changes, Kind, Name, Record }
+import ./records { Account, Change, Changes, Kind, Name, Record }
 
 // Wide enough that no number of amounts can overflow it.
 pub type Cents = i128
@@ -173,6 +173,48 @@ spec fn is_booked_in_turn(
       or figures_at(now, line).adjustments == figures_at(was, line).adjustments)
 }
 
+// Returns the month that books a change to a record of this month: its own, unless that's closed.
+pub fn booking_month(month: YearMonth, first_open: YearMonth?) -> YearMonth {
+  claim if is_before(month, first_open) {
+    first_open == result and result != month
+  } else {
+    result == month
+  }
+
+  if first_open is some(first) and month < first { first } else { month }
+}
+
+// What one version of a record adds to a cell, if it's posted while these months are closed.
+pub spec fn effect(version: Record?, first_open: YearMonth?, line: Line, column: Column) -> Int {
+  record = version else return 0
+  if lands_in(record, first_open, line, column) { record.amount.units } else { 0 }
+}
+
+pub spec fn lands_in(record: Record, first_open: YearMonth?, line: Line, column: Column) -> Bool {
+  is_late = is_before(YearMonth { year: record.date.year, month: record.date.month }, first_open)
+  record.account == line.account and match column {
+    :recorded => not is_late and is_dated_in(record, line.month)
+    :adjustments => is_late and first_open == line.month
+    :corrections => is_late and is_dated_in(record, line.month)
+  }
+}
+
+pub spec fn net_effect(
+  changes: [MapEntry<Name, Change>],
+  first_open: YearMonth?,
+  line: Line,
+  column: Column,
+) -> Int {
+  changes.sum(entry => {
+    effect(entry.value.after, first_open, line, column)
+      - effect(entry.value.before, first_open, line, column)
+  })
+}
+
+pub spec fn cell_at(figures: Map<Line, Figures>, line: Line, column: Column) -> Int {
+  cell(figures_at(figures, line), column)
+}
+
 pub fn Ledger.new() -> Ledger { Ledger {} }
 
 pub fn Ledger.is_closed(self, month: YearMonth) -> Bool {
@@ -193,6 +235,8 @@ pub fn Ledger.find_conflict(self, changes: Changes) -> Name? {
 }
 
 pub fn Ledger.commit(edit self, changes: Changes) {
+  proved require every id, change in changes { @records.get(id) == change.before }
+
   // The changes are all made, and no other record is touched.
   claim every id: Name {
     @records.get(id)
@@ -203,7 +247,24 @@ pub fn Ledger.commit(edit self, changes: Changes) {
   claim @first_open == old @first_open
   claim every line: Line { is_booked_in_turn(old @figures, @figures, line, @first_open) }
 
+  // Each cell moves by just what the changes say.
+  claim every line: Line, column: Column {
+    cell_at(@figures, line, column)
+      == cell_at(old @figures, line, column)
+        + net_effect(changes.entry_list(), @first_open, line, column)
+  }
+
   for id, change in changes {
+    invariant every other, pending in changes {
+      not _rest.has(other) or @records.get(other) == pending.before
+    }
+
+    invariant every line: Line, column: Column {
+      cell_at(@figures, line, column) + net_effect(_rest.entry_list(), @first_open, line, column)
+        == cell_at(old @figures, line, column)
+          + net_effect(changes.entry_list(), @first_open, line, column)
+    }
+
     @remove(id)
     if change.after is some(record) { @insert(id, record) }
   }
@@ -215,6 +276,12 @@ fn Ledger.remove(edit self, id: Name) {
     other == id or @records.get(other) == (old @records).get(other)
   }
 
+  claim every line: Line, column: Column {
+    cell_at(@figures, line, column)
+      == cell_at(old @figures, line, column)
+        - effect((old @records).get(id), @first_open, line, column)
+  }
+
   record = @records.swap_remove(id) else return
   post(edit @figures, record, -Cents(record.amount.units), @first_open)
 }
@@ -224,6 +291,11 @@ fn Ledger.insert(edit self, id: Name, record: Record) {
   claim @records.get(id) == record and @first_open == old @first_open
   claim every other: Name {
     other == id or @records.get(other) == (old @records).get(other)
+  }
+
+  claim every line: Line, column: Column {
+    cell_at(@figures, line, column)
+      == cell_at(old @figures, line, column) + effect(record, @first_open, line, column)
   }
 
   @records[id] = record
@@ -255,6 +327,12 @@ fn post(edit figures: Map<Line, Figures>, record: Record, cents: Cents, first_op
   }
 
   claim every line: Line { is_booked_in_turn(old figures, figures, line, first_open) }
+  claim every line: Line, column: Column {
+    cell_at(figures, line, column)
+      == cell_at(old figures, line, column)
+        + if lands_in(record, first_open, line, column) { cents } else { 0 }
+  }
+
   claim keeps_closed_subtotals(old figures, figures, first_open)
   claim every month: YearMonth, kind: Kind {
     subtotal(figures, month, kind, :recorded) + subtotal(figures, month, kind, :corrections)
@@ -270,9 +348,10 @@ fn post(edit figures: Map<Line, Figures>, record: Record, cents: Cents, first_op
   }
 
   own = Line { month: record.month(), account: record.account }
-  if first_open is some(first) and own.month < first {
+  booked_in = booking_month(own.month, first_open)
+  if booked_in != own.month {
     figures.get_or_insert(own, Figures {}).corrections += cents
-    figures.get_or_insert(Line { ..own, month: first }, Figures {}).adjustments += cents
+    figures.get_or_insert(Line { ..own, month: booked_in }, Figures {}).adjustments += cents
   } else {
     figures.get_or_insert(own, Figures {}).recorded += cents
   }

@@ -30,7 +30,10 @@ fn posting_table(books: Books, is_wanted: fn(Posting) -> Bool) -> Text {
   var rows: List<List<Text>> = [
     ["#", "on", "by", "booked in", "as", "id", "date", "kind", "category", "amount", "memo"],
   ]
-  trail.each_posting(books, posting => if is_wanted(posting) { rows.push(posting_cells(posting)) })
+  for posting in trail.postings(books) {
+    if is_wanted(posting) { rows.push(posting_cells(posting)) }
+  }
+
   unicode.format_table(rows, [
     :right,
     :left,

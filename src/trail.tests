@@ -31,7 +31,7 @@ fn books_after(steps: [Step]) -> Books {
 test "the trail accounts for every total" (steps: List<Step>) {
   books = books_after(steps)
   var left = copy books.ledger.figures
-  each_posting(books, posting => {
+  for posting in postings(books) {
     own = Line { month: posting.record.month(), account: posting.record.account }
     if posting.is_adjustment() {
       left[own].corrections -= posting.cents()
@@ -39,7 +39,7 @@ test "the trail accounts for every total" (steps: List<Step>) {
     } else {
       left[own].recorded -= posting.cents()
     }
-  })
+  }
 
   expect left.all((_, figures) => figures == Figures {})
 }
