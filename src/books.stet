@@ -3,7 +3,7 @@
 import json { Json }
 import time { YearMonth }
 import ./ledger { Column, Figures, Ledger, Line }
-import ./records { Change, Changes, Name }
+import ./records { Change, Changes, Name, Record }
 
 pub type Event = commit(Commit) | barrier(Barrier) | seal(Seal)
 pub Event is Json { is_saved = true }
@@ -81,6 +81,18 @@ pub type Books {
   claim every line: Line, column: Column {
     ledger.cell_at(@ledger.figures, line, column) == total_effect(@entries, line, column)
   }
+  // A month's snapshot is its records for as long as it's open, and never changes once it's closed.
+  claim every month: YearMonth, id: Name {
+    ledger.is_before(month, @ledger.first_open)
+      or as_closed(@entries, month, id) == if_dated_in(@ledger.records.get(id), month)
+  }
+  claim every method {
+    every month: YearMonth, id: Name {
+      if ledger.is_before(month, old @ledger.first_open) {
+        as_closed(@entries, month, id) == as_closed(old @entries, month, id)
+      }
+    }
+  }
   // No event reopens a month, or changes its totals as closed.
   claim every method {
     every line: Line {
@@ -93,6 +105,20 @@ pub type Books {
   claim every method {
     ledger.keeps_closed_subtotals(old @ledger.figures, @ledger.figures, old @ledger.first_open)
   }
+
+pub spec fn if_dated_in(version: Record?, month: YearMonth) -> Record? {
+  if version is some(record) and ledger.is_dated_in(record, month) { version } else { none }
+}
+
+// What a month's snapshot has for an id: the record as it was last left while the month was open.
+pub spec fn as_closed(entries: [Entry], month: YearMonth, id: Name) -> Record? {
+  last = entries.last() else return none
+  if not ledger.is_before(month, last.first_open) and last.commit.changes.get(id) is some(change) {
+    return if_dated_in(change.after, month)
+  }
+
+  as_closed(entries[..entries.size - 1], month, id)
+}
 
 pub spec fn total_effect(entries: [Entry], line: Line, column: Column) -> Int {
   entries.sum(

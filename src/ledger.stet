@@ -43,7 +43,11 @@ pub type Ledger {
     booked_total(@figures, account)
       == @records.values().sum(record => share_of_account(record, account))
   }
-  // Both hold of the subtotals too.
+  // An open month has no corrections, so what a seal keeps as recorded is the total of its records.
+  claim every line: Line {
+    is_before(line.month, @first_open) or figures_at(@figures, line).corrections == 0
+  }
+  // The first two hold of the subtotals too.
   claim every month: YearMonth, kind: Kind {
     subtotal(@figures, month, kind, :recorded) + subtotal(@figures, month, kind, :corrections)
       == dated_total(@records, month, kind)

@@ -1,7 +1,7 @@
 // Lists records and their history, for people to read.
 import time { YearMonth }
 import unicode
-import ./books { Books }
+import ./books { Books, as_closed }
 import ./ledger { Cents }
 import ./records { Name, Record }
 import ./report
@@ -13,6 +13,10 @@ pub fn current_records(books: Books, month: YearMonth?) -> Text {
 }
 
 pub fn sealed_records(books: Books, month: YearMonth) -> Text {
+  claim before record_table(by_id, shown) {
+    shown == month and every id: Name { by_id.get(id) == as_closed(books.entries, month, id) }
+  }
+
   record_table(trail.records_as_closed(books, month), month)
 }
 

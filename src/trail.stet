@@ -1,9 +1,9 @@
 // The audit trail, which links each adjustment to its record, its transaction and the month that it
 // corrects.
 import time { YearMonth }
-import ./books { Books, Entry, total_effect }
+import ./books { Books, Entry, as_closed, if_dated_in, total_effect }
 import ./ledger { Cents, Column, Line }
-import ./records { Change, Name, Record }
+import ./records { Changes, Name, Record }
 
 // Half of a change: the old version of a record is reversed, and the new one is posted.
 pub data Posting { entry: read Entry, id: read Name, record: read Record, is_reversal: Bool }
@@ -80,15 +80,35 @@ fn add_postings(edit listed: List<Posting>, entry: Entry) {
 
 // Returns a month's records as they were when it was sealed.
 pub fn records_as_closed(books: Books, month: YearMonth) -> Map<Name, Record> {
+  claim every id: Name { result.get(id) == as_closed(books.entries, month, id) }
+
   var by_id = Map<Name, Record>()
-  for posting in postings(books) {
-    if posting.record.month() != month or posting.is_adjustment() { continue }
-    if posting.is_reversal {
-      _ = by_id.swap_remove(posting.id)
-    } else {
-      by_id[posting.id] = posting.record
+  for at, entry in books.entries {
+    invariant every id: Name { by_id.get(id) == as_closed(books.entries[..at], month, id) }
+
+    if ledger.booking_month(month, entry.first_open) == month {
+      follow_changes(edit by_id, entry.commit.changes, month)
     }
   }
 
   by_id
+}
+
+fn follow_changes(edit by_id: Map<Name, Record>, changes: Changes, month: YearMonth) {
+  claim every id: Name {
+    by_id.get(id)
+      == if changes.get(id) is some(change) {
+        if_dated_in(change.after, month)
+      } else {
+        (old by_id).get(id)
+      }
+  }
+
+  for id, change in changes {
+    if change.after is some(record) and record.month() == month {
+      by_id[id] = record
+    } else {
+      _ = by_id.swap_remove(id)
+    }
+  }
 }
