@@ -1,7 +1,7 @@
 // These tests run the real main on a simulated machine.
 import sim
 import tasks
-import ./model { Edit, Model, Work }
+import ./model { Edit, Id, Model, Work, month_name }
 import server/scenarios {
   CommandResult, HostProcess, check_all_or_nothing, check_concurrent, power_loss, run_command,
   read_file, start_command, wait, write_file,
@@ -522,7 +522,7 @@ test "the owner, the bookkeeper and the importer work at once, while things fail
 type Timing = before_the_close | within_grace | after_grace | after_the_barrier | killed
 
 data Writer { timing: Timing, edits: [Edit; 2] }
-data Round { writers: [Writer; 3], is_interrupted: Bool }
+data Round { writers: [Writer; 3], is_interrupted: Bool, skips_a_month: Bool }
 data InFlight { timing: Timing, work: Work, process: HostProcess }
 
 fn launch(books: Model, writer: Writer) -> InFlight {
@@ -537,13 +537,19 @@ fn land(edit books: Model, flights: [InFlight], timing: Timing) {
   }
 }
 
-fn play_round(edit books: Model, month: Int, round: Round) {
+fn play_round(edit books: Model, round: Round) {
   var flights = round.writers
     .filter(writer => writer.timing != :after_the_barrier)
     .map(writer => launch(books, writer))
   land(edit books, flights, :before_the_close)
 
-  closer = start_command("b close 2027-0{month} --grace 8s")
+  var month = min(books.next_open() + if round.skips_a_month { 1 } else { 0 }, model.last_to_close)
+  if not books.may_close(month) {
+    expect run_command("b close {month_name(month)}").exit_code == 1
+    month = books.next_open()
+  }
+
+  closer = start_command("b close {month_name(month)} --grace 8s")
   is_awaited = flights.any(
     flight => flight.timing != :before_the_close
       and flight.work.months.any(touched => touched <= month)
@@ -559,24 +565,59 @@ fn play_round(edit books: Model, month: Int, round: Round) {
   }
 
   land(edit books, flights, :within_grace)
-  expect run_command("b close 2027-0{month}").exit_code == 0
-  books.close_next()
+  expect run_command("b close {month_name(month)}").exit_code == 0
+  books.close_through(month)
   land(edit books, flights, :after_grace)
   land(edit books, flights, :after_the_barrier)
 }
 
-test "three months of overlapping work match a plain model" (rounds: [Round; 3]) with scenarios {
+// Returns what a command prints, with single spaces, and without column titles or who wrote when.
+fn lines_from(command: Str) -> List<Text> {
+  shown = run_command("b {command}")
+  expect shown.exit_code == 0
+  shown.stdout.lines()
+    .map(line => line.words().list().join(" ").replace(" {time.date(Clock.now())} unnamed", ""))
+    .filter(
+      line => not line.is_empty()
+        and not ["recorded ", "with ", "id ", "# "].any(title => line.starts_with(title))
+    )
+}
+
+fn expect_totals(books: Model) {
+  for month in 1..=7 {
+    expect lines_from("report {month_name(month)}") == books.month_report(month)
+  }
+}
+
+// `sealed` has the months that a close has named.
+fn expect_listings(books: Model, sealed: [Int]) {
+  var whole_report = List<Text>()
+  for month in 1..=7 {
+    name = month_name(month)
+    if sealed.has(month) or not books.is_empty(month) { whole_report += books.month_report(month) }
+    expect lines_from("adjustments {name}") == books.adjustments(month)
+    expect lines_from("records {name}") == model.listing(books.items, month)
+    if books.at_close.get(month - 1) is some(items) {
+      expect lines_from("snapshot {name}") == model.listing(items, month)
+    }
+  }
+
+  expect lines_from("report") == whole_report + books.reconciliation()
+  expect lines_from("records") == model.listing(books.items, none)
+  for id in Id.all { expect lines_from("history {id.name}") == books.history(id) }
+}
+
+test "three closes with overlapping work match a plain model" (rounds: [Round; 3]) with scenarios {
   set_time_limit(120s)
   scenarios.run(main, autostart: false, () => {
     expect run_command("b init") == CommandResult {}
-    var books = Model {}
-    for at, round in rounds {
-      play_round(edit books, at + 1, round)
-      for month in 1..=4 {
-        shown = run_command("b report 2027-0{month}").stdout
-        expect column(shown, :booked) == model.cells(books.booked(month))
-        expect column(shown, :corrected) == model.cells(books.corrected(month))
-      }
+    var books = Model {}, sealed = List<Int>()
+    for round in rounds {
+      play_round(edit books, round)
+      sealed.push(books.at_close.size)
+      expect_totals(books)
     }
+
+    expect_listings(books, sealed)
   })
 }

@@ -1,94 +1,201 @@
-// A slow, plain model of the books, written from the spec. It has no adjustments: what a month
-// shows as closed is whatever the records up to that month came to at its close, less what the
-// earlier months already showed.
+// A slow, plain model of the books, written from the spec. Its totals use no adjustments: what a
+// month shows as closed is whatever the records up to that month came to at its close, less what
+// the earlier months already showed.
 
 pub type Id = a | b | c | d
+pub type Kind = sale | expense
 pub type Category = bread | cake
-pub type Month = Int where 1 <= it <= 4
+pub type Day = first | last
+pub type Memo = paid | owed
 
-pub data Sale { month: Month, category: Category, cents: i16 }
+// The months cross a year's end and a leap day. The last is a year after the second, and is never
+// closed.
+pub type Month = Int where 1 <= it <= 7
+pub const last_to_close = 5
+
+const month_ends: List<Text> = [
+  "2027-11-30", "2027-12-31", "2028-01-31", "2028-02-29", "2028-03-31", "2028-04-30", "2028-12-31",
+]
+
+pub fn month_name(month: Int) -> Text { month_ends[month - 1][..7] }
+
+pub data Item { month: Month, day: Day, kind: Kind, category: Category, cents: i16, memo: Memo }
+
+pub fn Item.date(self) -> Text {
+  if @day is :first { "{month_name(@month)}-01" } else { month_ends[@month - 1] }
+}
+
+fn Item.fields(self) -> List<Text> {
+  [@date(), @kind.name, @category.name, money(@cents), @memo.name]
+}
+
+const field_names: List<Text> = ["date", "kind", "category", "amount", "memo"]
+
+type Dollars = Decimal(2)
+
+fn money(cents: Int) -> Text { "{Dollars.units(cents)}" }
 
 // Sets a record, or deletes it.
-pub data Edit { id: Id, sale: Sale? }
+pub data Edit { id: Id, item: Item? }
 
-pub type Totals = Map<Category, Int>
+pub type Items = Map<Id, Item>
 
-pub data Model { sales: Map<Id, Sale> = Map(), as_closed: List<Totals> = [] }
+// A line of `history`.
+pub data Note { id: Id, month: Int, booked_in: Int, text: Text }
+
+// `at_close` has all the records as they were when each month was closed.
+pub data Model {
+  items: Items = Map(),
+  at_close: List<Items> = [],
+  commits: Int = 0,
+  notes: List<Note> = [],
+}
 
 // A transaction in flight: what it saw, and what it wants.
 pub data Work {
-  seen: Map<Id, Sale?> = Map(),
-  wanted: Map<Id, Sale?> = Map(),
+  seen: Map<Id, Item?> = Map(),
+  wanted: Map<Id, Item?> = Map(),
   months: List<Int> = [],
   script: Text = "",
 }
 
 pub fn Model.plan(self, edits: [Edit]) -> Work {
   var work = Work {}
-  for Edit { id, sale } in edits {
-    current = work.wanted.get(id) else @sales.get(id)
-    if current is none and sale is none { continue }
-    work.seen[id] = @sales.get(id)
-    work.wanted[id] = sale
-    for version in [current, sale] {
+  for Edit { id, item } in edits {
+    current = work.wanted.get(id) else @items.get(id)
+    if current is none and item is none { continue }
+    work.seen[id] = @items.get(id)
+    work.wanted[id] = item
+    for version in [current, item] {
       if version is some(touched) { work.months.push(touched.month) }
     }
 
-    work.script.add(statement(id, current is not none, sale))
+    work.script.add(statement(id, current, item))
   }
 
   work
 }
 
-fn statement(id: Id, exists: Bool, sale: Sale?) -> Text {
-  some(Sale { month, category, cents }) = sale else return "delete {id.name}\n"
-  (date, amount) = ("2027-0{month}-28", Dollars.units(cents))
-  if exists {
-    "edit {id.name} date={date} category={category.name} amount={amount}\n"
-  } else {
-    "add {id.name} {date} sale {category.name} {amount}\n"
+// An edit names only the fields that differ, or all of them if none does.
+fn statement(id: Id, current: Item?, wanted: Item?) -> Text {
+  now = wanted?.fields() else return "delete {id.name}\n"
+  was = current?.fields() else return "add {id.name} {now.join(" ")}\n"
+  var text = "edit {id.name}"
+  for at, name in field_names {
+    if now[at] != was[at] or now == was { text.add(" {name}={now[at]}") }
   }
-}
 
-type Dollars = Decimal(2)
+  "{text}\n"
+}
 
 // Returns false if someone else got there first.
 pub fn Model.commit(edit self, work: Work) -> Bool {
-  if work.seen.any((id, seen) => @sales.get(id) != seen) { return false }
+  if work.seen.any((id, seen) => @items.get(id) != seen) { return false }
+  if not work.wanted.is_empty() { @commits += 1 }
   for id, wanted in work.wanted {
-    if wanted is some(sale) { @sales[id] = sale } else { _ = @sales.swap_remove(id) }
+    if @items.get(id) == wanted { continue }
+    if @items.swap_remove(id) is some(item) { @note(id, item, "reversal", -Int(item.cents)) }
+    if wanted is some(item) {
+      @items[id] = item
+      @note(id, item, "entry", item.cents)
+    }
   }
 
   true
 }
 
-pub fn Model.close_next(edit self) { @as_closed.push(@booked(@as_closed.size + 1)) }
-
-pub fn Model.corrected(self, month: Int) -> Totals {
-  Map.of(Category.all, category => (category, @total(category, month, month)))
+fn Model.note(edit self, id: Id, item: Item, what: Str, cents: Int) {
+  booked_in = max(item.month, @next_open())
+  title = if booked_in == item.month { "{what}" } else { "adjusting {what}" }
+  var fields = item.fields()
+  fields[3] = money(cents)
+  text = "{@commits} {month_name(booked_in)} {title} {id.name} {fields.join(" ")}"
+  @notes.push(Note { id, month: item.month, booked_in, text })
 }
 
-pub fn Model.booked(self, month: Int) -> Totals {
-  if @as_closed.get(month - 1) is some(totals) { return totals }
-  if month > @as_closed.size + 1 { return @corrected(month) }
-  Map.of(Category.all, category => {
-    (category, @total(category, 1, month) - @as_closed.sum(totals => totals[category]))
-  })
+pub fn Model.next_open(self) -> Int { @at_close.size + 1 }
+
+pub fn Model.may_close(self, month: Int) -> Bool {
+  for earlier in @next_open()..month {
+    if not @is_empty(earlier) { return false }
+  }
+
+  month == @next_open() or @at_close.is_empty() or not @is_empty(month)
 }
 
-fn Model.total(self, category: Category, first: Int, last: Int) -> Int {
-  @sales.values()
-    .filter(sale => sale.category == category and first <= sale.month <= last)
-    .sum(sale => Int(sale.cents))
+pub fn Model.close_through(edit self, month: Int) {
+  while @next_open() <= month { @at_close.push(@items) }
 }
 
-// Returns the cells that a report's column should have, without its zeros.
-pub fn cells(totals: Totals) -> Map<Text, Text> {
-  sum = totals.values().sum()
-  var lines: List<(Text, Int)> = [("sales", sum), ("net", sum)]
-  for category, cents in totals { lines.push((category.name, cents)) }
-  Map.of(
-    lines.filter(((_, cents)) => cents != 0),
-    ((name, cents)) => (name, "{Dollars.units(cents)}"),
-  )
+pub fn Model.is_empty(self, month: Int) -> Bool {
+  Kind.all.all(kind => Category.all.all(category => @row(month, kind, category).all(it => it == 0)))
+}
+
+// Returns the five columns of a report's row.
+fn Model.row(self, month: Int, kind: Kind, category: Category) -> List<Int> {
+  then = @at_close.get(month - 1) else @items
+  recorded = total(then, kind, category, month, month)
+  corrected = total(@items, kind, category, month, month)
+  booked = if month > @next_open() {
+    recorded
+  } else {
+    total(then, kind, category, 1, month)
+      - total(@at_close.get(month - 2) else Items(), kind, category, 1, month - 1)
+  }
+
+  [recorded, booked - recorded, booked, corrected - recorded, corrected]
+}
+
+fn total(items: Items, kind: Kind, category: Category, first: Int, last: Int) -> Int {
+  items.values()
+    .filter(item => item.kind == kind and item.category == category and first <= item.month <= last)
+    .sum(item => Int(item.cents))
+}
+
+fn row_text(title: Str, cents: [Int]) -> Text { "{title} {cents.map(it => money(it)).join(" ")}" }
+
+// These return what the commands should print, with single spaces and no column titles.
+pub fn Model.month_report(self, month: Int) -> List<Text> {
+  var lines =
+    ["{month_name(month)}: {if month < @next_open() { "closed" } else { "open" }}"] + List<Text>()
+  var net = List.filled(5, 0)
+  for (kind, title, sign) in [(Kind.sale, "sales", 1), (Kind.expense, "expenses", -1)] {
+    rows = Category.all.map(category => @row(month, kind, category))
+    for at, cents in rows {
+      if cents.any(it => it != 0) { lines.push(row_text(Category.all[at].name, cents)) }
+    }
+
+    subtotal = List.filled_by(5, column => rows.sum(cents => cents[column]))
+    lines.push(row_text(title, subtotal))
+    for column in 0..5 { net[column] += sign * subtotal[column] }
+  }
+
+  lines + [row_text("net", net)]
+}
+
+pub fn Model.reconciliation(self) -> List<Text> {
+  sums = Kind.all.map(kind => Category.all.sum(category => total(@items, kind, category, 1, 7)))
+  [
+    "all months",
+    row_text("sales", [sums[0]; 2]),
+    row_text("expenses", [sums[1]; 2]),
+    row_text("net", [sums[0] - sums[1]; 2]),
+  ]
+}
+
+pub fn listing(items: Items, month: Int?) -> List<Text> {
+  items.entry_list()
+    .filter(it => month is none or month == it.value.month)
+    .sorted_by(it => (it.value.date(), Int(it.key)))
+    .map(it => "{it.key.name} {it.value.fields().join(" ")}")
+}
+
+pub fn Model.adjustments(self, month: Int) -> List<Text> {
+  @notes
+    .filter(it => it.month != it.booked_in and (it.month == month or it.booked_in == month))
+    .map(it => it.text)
+}
+
+pub fn Model.history(self, id: Id) -> List<Text> {
+  @notes.filter(it => it.id == id).map(it => it.text)
 }

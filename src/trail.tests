@@ -1,19 +1,24 @@
 import ./books { Barrier, Commit, Seal }
 import ./ledger { Figures, Line }
-import ./model { Edit }
+import ./model { Edit, Item }
 import ./records { Amount }
-import ./samples { change, january, sale }
+import ./samples { change, sale }
 
 type Step = change(Edit) | close
 
+fn record_of(item: Item) -> Record {
+  var record = sale(item.date(), item.category.name, Amount.units(item.cents))
+  if item.kind is :expense { record.account.kind = :expense }
+  record
+}
+
 fn books_after(steps: [Step]) -> Books {
-  var books = Books.new(), month = january
+  var books = Books.new(), month = YearMonth { year: 2027, month: 11 }
   at = Moment.epoch()
   for step in steps {
     match step {
-      :change(Edit { id, sale: wanted }) => {
-        after =
-          wanted.map(it => sale("2027-0{it.month}-01", it.category.name, Amount.units(it.cents)))
+      :change(Edit { id, item }) => {
+        after = item.map(it => record_of(it))
         changes = change(id.name, books.ledger.records.get(id.name), after)
         books.apply(:commit(Commit { author: "ann", at, held: month, changes }))
       }
