@@ -97,7 +97,9 @@ pub fn Store.commit(edit self, take transaction: Transaction) -> Int? {
     if event is :commit(commit) {
       identical(commit.changes, old transaction.changes)
         and old transaction.hold?.month == commit.held
-        and any Clock.now returned now { now == commit.at }
+        and after Store.take_turn(_) returned _ {
+          any Clock.now returned now { now == commit.at }
+        }
     }
   }
 
