@@ -15,6 +15,10 @@ import json { Json }
 data Head { size: Size, checksum: u32 }
 Head is Json { is_saved = true }
 
+fn Head.past(self, added: [u8]) -> Head {
+  Head { size: @size + added.size, checksum: crc.crc32c(@checksum, added) }
+}
+
 fn is_receipt(line: [u8]) -> Bool { line.starts_with(`{"size":`) }
 
 pub type Trouble = no_books | already_exists | damaged(how: Text) | outcome_unknown(io.Error)
@@ -118,7 +122,7 @@ fn Journal.read_head(self) -> Head {
 
 // The line is durable when this returns. The caller has to keep other writers out, from before its
 // last `read_new`.
-pub fn Journal.append(edit self, line: Str) {
+pub fn Journal.append(edit self, take line: Text) {
   require not line.has('\n') and not is_receipt(line)
 
   // The head never points at bytes that a power cut could lose, and a receipt never comes first.
@@ -137,11 +141,12 @@ pub fn Journal.append(edit self, line: Str) {
   receipt = "{json.encode(@head)}\n"
   unread = @unread(file)
   if unread != receipt.bytes { @cut_off(unread, file) }
-  added = "{receipt}{line}\n"
-  file.write_at(@head.size, added)
+  line.push('\n')
+  file.write_at(@head.size, receipt)
+  file.write_at(@head.size + receipt.size, line)
   file.sync()
 
-  head = Head { size: @head.size + added.size, checksum: crc.crc32c(@head.checksum, added) }
+  head = @head.past(receipt).past(line)
   @save_head(head) catch e { fail Trouble.outcome_unknown(e) }
   add_receipt(file, head) catch _ {}  // The line is saved, and the next append makes up for this.
 }
