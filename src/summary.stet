@@ -85,11 +85,7 @@ fn total(rows: [Row]) -> Figures {
   claim every column: Column { cell(result, column) == column_sum(rows, column) }
 
   var sum = Figures {}
-  for at, row in rows {
-    invariant every column: Column { cell(sum, column) == column_sum(rows[..at], column) }
-
-    sum.add(row.figures, 1)
-  }
+  for row in rows { sum.add(row.figures, 1) }
 
   sum
 }

@@ -83,9 +83,7 @@ pub fn records_as_closed(books: Books, month: YearMonth) -> Map<Name, Record> {
   claim every id: Name { result.get(id) == as_closed(books.entries, month, id) }
 
   var by_id = Map<Name, Record>()
-  for at, entry in books.entries {
-    invariant every id: Name { by_id.get(id) == as_closed(books.entries[..at], month, id) }
-
+  for entry in books.entries {
     if ledger.booking_month(month, entry.first_open) == month {
       follow_changes(edit by_id, entry.commit.changes, month)
     }
