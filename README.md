@@ -77,23 +77,43 @@ about 600 MB.
 
 ## What's proved, and what's only tested
 These are proved of the books that each command builds from the journal, for any sequence of events:
-- A closed month never reopens, and its totals as closed never change, in any category.
+- A closed month never reopens, and its totals as closed never change, in any category or subtotal.
+  Nor does its snapshot, which has exactly the records that were dated in it at its seal.
 - Across all months, each category's total with adjustments equals that of the corrected records.
   Each month's total as corrected is that of the records now dated in it.
 - A commit makes all of its changes and no others, with the same months closed throughout, or is
   refused and changes nothing. Its adjustments go only to the next open month.
 - A commit is refused exactly if a record isn't as its writer saw it, or if it touches a closing month
   and either didn't hold that month or missed the deadline. Working out who held a month is only tested.
+- A barrier is accepted exactly if its month may close next, by the order in NOTES.md, or if it's the
+  standing one with no later a deadline. A seal is accepted exactly if its barrier stands and it has
+  the right totals, and it closes no later month.
+- The entries and reversals that `adjustments` and `history` choose from add up to every category's
+  figures in every month. Which of them each command lists is only tested.
 
-It's also proved that an event is saved only if the books accept it, in a form that reads back the
-same, and that the journal is synced before the head is replaced.
+These are proved of the commands:
+- An `add`, `edit` or `delete` does what it says to the transaction's copy of the record. An edit sets
+  the fields that it names and keeps the others. Reading the statement from its line, and finding the
+  record in the books, are only tested.
+- A month's report has a row for each category whose figures aren't all zero, and no other. Its
+  subtotals add up those rows, and its net is sales less expenses. The reconciliation adds up the
+  totals with adjustments and the corrected records separately, and the two agree. These proofs go as
+  far as the text of each cell. The headings, the order of categories, the layout and the printing are
+  only tested.
+- A month is sealed only if the last look at its holds found none, or the clock has reached the
+  deadline, which is set at the end of the grace period: 30s by default. The books never refuse a seal
+  that's due. That the locks show who is still working, and keep other runs out, is only tested.
+- An event is saved only if the books accept it, in a form that reads back the same. A transaction is
+  saved with its own changes, and gets its number only after that. The journal is synced before the
+  head is replaced, and a new head's receipt comes after it.
 
 These are only tested:
-- Waiting for writers, the grace period and resuming a close, by examples and against a plain model.
-- Surviving kills, power cuts and failing disks, and commands that overlap, on a simulated machine.
-  Kills are also tried on real processes.
-- Reading scripts, the order in which months may close, and all that's printed: the report's rows and
-  subtotals, snapshots, and the links from adjustments to their records.
+- Holding a month, waiting at a barrier and resuming a close, by examples and against a plain model.
+  The model has sales and expenses, edits to every field, skipped months and a year's end, and is
+  compared with every report and listing.
+- Surviving kills, power cuts and failing disks, an older `head`, and commands that overlap, on a
+  simulated machine. Kills are also tried on real processes.
+- Reading scripts, reading the journal back, and the text of listings and messages.
 
 Each command checks the journal's checksum, and that every sealed snapshot of totals still matches
 the transactions before it. If not, it refuses the books.
