@@ -4,7 +4,7 @@ import tasks
 import ./model { Edit, Id, Model, Work, month_name }
 import server/scenarios {
   CommandResult, HostProcess, check_all_or_nothing, check_concurrent, power_loss, run_command,
-  read_file, start_command, wait, write_file,
+  read_file, set_disk_fault, start_command, wait, write_file,
 }
 
 const opening = """
@@ -178,6 +178,32 @@ test "a writer that outlasts the grace period falls after the close" with scenar
     expect closer.wait_for_exit(3s) is none
     expect closer.wait_for_exit(2s) == 0 and closer.stdout() == closed_on_stragglers
     expect finish_writer(slow) == adjusted(2)
+  })
+}
+
+// Starts to commit February's sales one at a time, with no break between them.
+fn start_importer(name: Str) -> HostProcess {
+  sales = List.filled_by(500, n => "begin\nadd {name}{n} 2027-02-10 sale web 1\ncommit\n")
+  write_file(name, sales.join(""))
+  start_command("b run {name}")
+}
+
+// As on a real disk, the syncs take nearly all of the time.
+fn slow_the_disk(sync_time: Duration) {
+  sim.set_max_delay(0ms)
+  set_disk_fault(:slow(sync_time))
+}
+
+test "a busy importer doesn't use up another writer's grace period" with scenarios {
+  with_books(() => {
+    bookkeeper = start_writer("edit s1 amount=110")
+    closer = start_close("10s")
+    slow_the_disk(30ms)
+    importer = start_importer("web")
+    wait(1s)
+    reply = finish_writer(bookkeeper)
+    expect reply.stdout.starts_with("committed") and not reply.stdout.contains("adjustments")
+    expect outcome(closer).stdout == closed and importer.exit_code() is none
   })
 }
 
