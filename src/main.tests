@@ -207,6 +207,30 @@ test "a busy importer doesn't use up another writer's grace period" with scenari
   })
 }
 
+type Importers = Int where 1 <= it <= 3
+type Milliseconds = Int where 5 <= it <= 400
+
+test "a writer or a close gets its turns, however busy the importers are" (
+  count: Importers,
+  sync_time: Milliseconds,
+  head_start: Milliseconds,
+  is_close: Bool,
+) with scenarios {
+  set_time_limit(120s)
+  with_books(() => {
+    slow_the_disk(Duration.from_ms(sync_time))
+    importers = List.filled_by(count, n => start_importer("web{n}-"))
+    wait(Duration.from_ms(head_start))
+    imported = importers.sum(importer => importer.stdout().lines().size)
+    reply = if is_close { run_command("b close 2027-01") } else { transact("delete s1") }
+    expect reply.exit_code == 0
+
+    // Two runs alternate. Among more, chance decides who's next.
+    overtaken_by = importers.sum(importer => importer.stdout().lines().size) - imported
+    expect overtaken_by <= if count == 1 { 3 } else { 40 }
+  })
+}
+
 test "the grace period is 30 seconds unless it's set" with scenarios {
   with_books(() => {
     slow = start_writer("edit s1 amount=110")
