@@ -1,5 +1,5 @@
 // The storage engine. Any number of runs may open the same folder. Each replays the journal into
-// books of its own, and they take turns, by the folder's lock, only to add an event.
+// books of its own, and they take turns only to add an event.
 import io
 import json
 import tasks
@@ -9,6 +9,7 @@ import ./drafts { Action }
 import ./holds { Hold }
 import ./journal { Journal, Trouble }
 import ./records { Changes, Name }
+import ./turns
 
 pub const default_grace = 30s
 const poll_interval = 50ms
@@ -54,7 +55,7 @@ fn replay(edit books: Books, line: [u8]) {
 // Waits until no other run is writing, and catches up with what they wrote.
 fn Store.take_turn(edit self) -> io.Lock {
   @refresh()  // Most of the reading is done here, where it holds nobody up.
-  turn = io.lock("{@folder}/")
+  turn = turns.wait_for_turn(@folder)
   @refresh()
   turn
 }
