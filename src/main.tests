@@ -445,6 +445,18 @@ test "whatever fails, a write after an older head was put back loses nothing" wi
   })
 }
 
+test "a report misses nothing while a write tidies up after an older head" with scenarios {
+  with_books(() => {
+    // A backup of books that are in use can look like this.
+    older = saved_head()
+    expect run_command("b close 2027-01").stdout == closed
+    lines = read_file("b/journal") else panic("the books have a journal")
+    write_file("b/journal", lines + "an unfinished line ".repeat(100))
+    write_file("b/head", older)
+    check_concurrent("b report 2027-01", "b run", reads: ["b report"], second_input: correction)
+  })
+}
+
 const correction = "begin\nedit s1 amount=110\nedit e1 date=2027-02-01\ncommit\n"
 const import_batch = "begin\nadd i1 2027-01-10 sale web 1\nadd i2 2027-01-11 sale web 2\ncommit\n"
 
