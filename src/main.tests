@@ -445,15 +445,39 @@ test "whatever fails, a write after an older head was put back loses nothing" wi
   })
 }
 
+// A backup of books that are in use can have an older head, and part of a line at its end.
+fn restore_as_backup(head: Str, unfinished_bytes: Size) {
+  lines = read_file("b/journal") else panic("the books have a journal")
+  write_file("b/journal", lines + "x".repeat(unfinished_bytes))
+  write_file("b/head", head)
+}
+
 test "a report misses nothing while a write tidies up after an older head" with scenarios {
   with_books(() => {
-    // A backup of books that are in use can look like this.
     older = saved_head()
     expect run_command("b close 2027-01").stdout == closed
-    lines = read_file("b/journal") else panic("the books have a journal")
-    write_file("b/journal", lines + "an unfinished line ".repeat(100))
-    write_file("b/head", older)
+    restore_as_backup(older, 2000)
     check_concurrent("b report 2027-01", "b run", reads: ["b report"], second_input: correction)
+  })
+}
+
+test "a reader sees all that was already saved, wherever it overlaps a write" with scenarios {
+  set_time_limit(120s)
+  with_books(() => {
+    var heads: List<Text> = [saved_head()]
+    expect run_command("b close 2027-01").stdout == closed
+    heads.push(saved_head())
+    expect transact("delete s2") == adjusted(2)
+    heads.push(saved_head())
+    before = run_command("b report")
+
+    restore_as_backup(heads[each(0..3)], each(0, 1, 2000))
+    (shown, written) = simulate(
+      only: [],
+      () => tasks.all(() => run_command("b report"), () => run_command("b run", input: correction)),
+    )
+    expect written == adjusted(3)
+    expect shown == before or shown == run_command("b report")
   })
 }
 
