@@ -53,8 +53,16 @@ pub fn Journal.at_start(folder: Path) -> Journal { Journal { folder, head: empty
 // Passes on each line that has been added since the last call. It needs no lock, since the bytes
 // before a head never change.
 pub fn Journal.read_new<E>(edit self, handle: fn([u8]) fails E) {
-  head = @read_head()
-  if head == @head_on_file { return }
+  // A writer may cut off a receipt while this is looking for it. But it first saves a head that
+  // counts those lines, which the second pass then finds.
+  for _ in 0..2 {
+    head = @read_head()
+    if head == @head_on_file { return }
+    @catch_up(head, handle)
+  }
+}
+
+fn Journal.catch_up<E>(edit self, head: Head, handle: fn([u8]) fails E) {
   if head.size < @head.size {
     fail Trouble.damaged("the journal was replaced by a shorter one")
   }
