@@ -43,3 +43,8 @@ grep -qx 'committed #3, with adjustments in 2027-02' importer.out
 "$PROGRAM" books report 2027-01 > report
 grep -qx '2027-01: closed' report
 grep -qE '^net +20.00 +0.00 +20.00 +5.00 +25.00$' report
+
+# A script whose read fails isn't a wrong command line. This input is open only for writing.
+status=0
+"$PROGRAM" books run 0> /dev/null 2> unreadable.err || status=$?
+[ "$status" = 3 ] || { echo "a failed read gave exit code $status"; exit 1; }
