@@ -496,6 +496,15 @@ test "whatever fails, a transaction is saved whole or not at all" with scenarios
   })
 }
 
+test "whichever call the disk fails, a command that stops has exit code 3" with scenarios {
+  with_books(() => {
+    write_file("script", correction)
+    command = each("b run script", "b close 2027-01", "b report", "new init")
+    reply = simulate(only: [:error], () => run_command(command))
+    expect reply.exit_code == if reply.stderr.contains("monthend: ") { 3 } else { 0 }
+  })
+}
+
 test "whatever fails, new books can still be started" with scenarios {
   scenarios.run(main, autostart: false, () => check_all_or_nothing("b init", reads: ["b report"]))
 }
