@@ -90,7 +90,10 @@ fn explained<T>(
   }
 }
 
-fn unreadable_script(cause: io.Error) -> Stop { Stop { failure: :bad_usage, message: "{cause}" } }
+fn unreadable_script(cause: io.Error) -> Stop {
+  is_misnamed = cause.reason is :missing | :denied | :invalid | :is_folder | :not_folder | :not_file
+  Stop { failure: if is_misnamed { :bad_usage } else { :storage }, message: "{cause}" }
+}
 
 fn run_script(folder: Path, script: Path?, author: Name) {
   var input = io.reader_or_stdin(script) catch e { fail unreadable_script(e) }

@@ -128,6 +128,7 @@ test "mistaken commands, and damaged books" with scenarios {
     expect run_command("typo run")
       == stopped(2, "there are no books in that folder (init starts them)")
     expect run_command("b run x") == stopped(2, "\"x\": no such file or folder")
+    expect run_command("b run {each("b", "b/head/x")}").exit_code == 2
     expect run_command("b records 2027-13").exit_code == 2
     write_file("b/journal", "")
     expect run_command("b records") == stopped(3, "the books are damaged: the journal is cut short")
