@@ -23,6 +23,10 @@ pub fn any_through(folder: Path, last: YearMonth) -> Bool {
     any is_held(_, month) returned true { month <= last }
   }
 
+  claim if succeeds {
+    io.list_names returned _ or io.list_names failed io.Error { reason: :missing, .. }
+  }
+
   claim if succeeds and not result {
     after io.list_names(_) returned names {
       every name in names {
@@ -45,6 +49,7 @@ pub fn any_through(folder: Path, last: YearMonth) -> Bool {
 
 fn is_held(folder: Path, month: YearMonth) -> Bool {
   claim if succeeds { result == not (io.lock returned _) }
+  claim before io.lock(_, _, is_shared) { not is_shared }  // A shared one would get past a hold.
 
   _probe = io.lock("{folder}/holds/{month}/", 0s) catch io.Error { reason: :busy, .. } {
     return true

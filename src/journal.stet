@@ -143,7 +143,7 @@ pub fn Journal.append(edit self, take line: Text) {
     last Journal.save_head(_, saved) returned _ and saved == head
   }
 
-  claim if succeeds { io.save returned _ }
+  claim if succeeds { io.save(durable: true) returned _ }
 
   file = io.open_to_write("{@folder}/journal", create: false)
   receipt = "{json.encode(@head)}\n"

@@ -54,6 +54,11 @@ fn replay(edit books: Books, line: [u8]) {
 
 // Waits until no other run is writing, and catches up with what they wrote.
 fn Store.take_turn(edit self) -> io.Lock {
+  claim if succeeds {
+    turns.wait_for_turn returned _
+      and after turns.wait_for_turn(_) returned _ { Journal.read_new returned _ }
+  }
+
   @refresh()  // Most of the reading is done here, where it holds nobody up.
   turn = turns.wait_for_turn(@folder)
   @refresh()
@@ -108,10 +113,20 @@ pub fn Store.commit(edit self, take transaction: Transaction) -> Int? {
     last Store.record(_, event, _) returned _ and event is :commit(_)
   }
 
+  // No work is dropped as if there were none, and the number is that of the newest entry.
+  claim if succeeds {
+    if (old transaction.changes).is_empty() {
+      result is none
+    } else {
+      result == @books.entries.size
+    }
+  }
+
+  if transaction.changes.is_empty() { return none }
   var commit = Commit {
     author: transaction.author,
     at: Clock.now(),
-    held: try transaction.hold?.month,
+    held: transaction.hold?.month else panic("the first change takes a hold"),
     changes: take transaction.changes,
   }
 
