@@ -63,6 +63,8 @@ pub fn Journal.read_new<E>(edit self, handle: fn([u8]) fails E) {
 }
 
 fn Journal.catch_up<E>(edit self, head: Head, handle: fn([u8]) fails E) {
+  claim before io.File.read_exact(_, _, _) { io.sync returned _ } except [handle]
+
   if head.size < @head.size {
     fail Trouble.damaged("the journal was replaced by a shorter one")
   }

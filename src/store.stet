@@ -31,6 +31,8 @@ pub unique type Transaction {
 pub fn Transaction.new(author: Name) -> Transaction { Transaction { author } }
 
 pub fn create(folder: Path) {
+  claim before journal.create(_) { io.lock(shared: false) returned _ }
+
   io.make_folders(folder)
   _turn = io.lock("{folder}/")
   journal.create(folder)
@@ -80,6 +82,14 @@ fn Store.record(edit self, take event: Event, _turn: io.Lock) {
 }
 
 pub fn Store.stage(edit self, edit transaction: Transaction, id: Name, action: Action) {
+  // The month to hold is chosen after getting the turn, so no barrier can be missed.
+  claim before holds.acquire(_, month) {
+    Store.take_turn returned _
+      and after Store.take_turn(_) returned _ {
+        any Books.month_to_hold(_, _) returned held { held == month }
+      }
+  }
+
   @refresh()
   drafts.stage(edit transaction.changes, id, action, @books.ledger.records.get(id))
   month = transaction.changes[id].earliest_month() else return
