@@ -6,8 +6,19 @@
 - **Is a record that's moved from a closed month into an open one an adjustment in both?** Only
   the half that concerns the closed month is. The record then counts as an ordinary one of its new
   month.
-- **Can a month be closed before it has ended?** It can. The calendar isn't consulted, but months
-  close in order, so a mistyped year is refused.
+- **Can a month be closed before it has ended?** It can. The calendar isn't consulted. Months
+  close in order, which refuses most mistyped years, but not a first close with no totals before it:
+  on new books, `close 2072-01` closes 45 years for good. The alternative is to refuse a month that
+  hasn't begun, or hasn't ended.
+- **Does waiting for the disk count against the grace period?** It does. A commit is timed when its
+  turn to write comes, so one that's asked for in time can fall after the close, behind someone
+  else's long write. The alternative lets a close run past its deadline.
+- **Should a close give up on a command that's suspended in mid-write, as by Ctrl-Z?** It waits, past
+  any grace period, as do all other writers, until that command is resumed or killed. One of them says
+  so after 10s. The alternative is to stop with exit code 3, since going ahead isn't safe.
+- **Should a commit fail if it's saved but its receipt can't be written?** It's reported as
+  committed, so an older `head` that's put back before the next write would silently lose it. The
+  alternative is exit code 3 for a transaction that was saved.
 
 ## Rules that must always hold
 1. A closed month's reported totals never change by a cent.
@@ -24,6 +35,7 @@
 - A transaction touches a month from its first `add`, `edit` or `delete` of a record that's dated in
   it, before or after the change. `begin` alone touches nothing. Editing a closed month touches the
   next open one too, since that books the adjustment.
+- Writers take turns. Two of them alternate, and among more, chance decides who's next.
 - A transaction that first touches a month after its barrier waits at `commit` for the seal. One that
   touches only later months never waits.
 - A close doesn't wait for a writer that has died or rolled back.
@@ -33,11 +45,14 @@
 - Closing a closed month succeeds and changes nothing.
 - A close covers all earlier months too. It's refused if an earlier open month has a total that isn't
   zero. After the first close, it's also refused if it passes over months to reach an empty one.
-  9999-12 can't be closed.
+  9999-12 can't be closed. A transaction in flight in any month that the close covers is drained, and
+  may still touch the others.
 - A record that's added with a date in a closed month is an adjustment, as is any edit to one, even
   of its memo. An edit that changes nothing isn't listed.
 - Ids and categories are compared exactly, with their case. A deleted record's id can be used again.
-- Amounts are whole cents in one currency, and are never rounded.
+- Records conflict by their contents, so one that was changed and then changed back doesn't.
+- Amounts are whole cents in one currency, and are never rounded. `1.000` is 1.00, and `1e3` is 1000.00.
+- `history` and `adjustments` give the day of a commit in UTC.
 - A script that ends inside a transaction fails, and that transaction is rolled back.
 - After a kill or exit code 3, the last transaction may have been saved without being reported.
   `history` shows whether it was.

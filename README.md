@@ -102,10 +102,12 @@ These are proved of the commands:
   only tested.
 - A month is sealed only if the last look at its holds found none, or the clock has reached the
   deadline, which is set at the end of the grace period: 30s by default. The books never refuse a seal
-  that's due. That the locks show who is still working, and keep other runs out, is only tested.
-- An event is saved only if the books accept it, in a form that reads back the same. A transaction is
-  saved with its own changes, and gets its number only after that. The journal is synced before the
-  head is replaced, and a new head's receipt comes after it.
+  that's due. A transaction's hold is chosen after it gets a turn to write. That the locks show who
+  is still working, and keep other runs out, is only tested.
+- An event is saved only if the books accept it, in a form that reads back the same. Each turn to
+  write begins by looking for new events. A transaction that has changes commits only by being saved
+  with them, and gets the newest number. The journal is synced before the head is durably replaced,
+  and a new head's receipt comes after it.
 
 These are only tested:
 - Holding a month, waiting at a barrier and resuming a close, by examples and against a plain model.
@@ -113,6 +115,7 @@ These are only tested:
   compared with every report and listing.
 - Surviving kills, power cuts and failing disks, an older `head`, and commands that overlap, on a
   simulated machine. Kills are also tried on real processes.
+- That a writer or a close gets its turn beside busy importers, on a slow disk.
 - Reading scripts, reading the journal back, and the text of listings and messages.
 
 Each command checks the journal's checksum, and that every sealed snapshot of totals still matches
