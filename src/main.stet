@@ -13,9 +13,13 @@ import ./report
 import ./script { Mistake }
 import ./session { Misstep, Session }
 import ./store { Grace, Store }
+import ./turns
 
 // Every write to the books goes through `Store.record`, which checks it.
 claim never uses journal.Journal.append except [Store.record]
+
+// Every turn comes from `Store.take_turn`, which catches up with the other runs.
+claim never uses turns.wait_for_turn except [Store.take_turn]
 
 // A month is sealed only once nobody holds it, or its deadline has passed.
 claim before Store.record(opened, event, _) {
