@@ -316,6 +316,29 @@ test "mistaken closes" with scenarios {
   })
 }
 
+test "a mistyped year isn't closed, on new books or once a record has it too" with scenarios {
+  scenarios.run(main, autostart: false, () => {
+    expect run_command("b init") == CommandResult {}
+    expect run_command("b close 2072-01") == stopped(1, "2072-01 hasn't begun")
+    expect transact("add s1 2026-11-05 sale bread 100.00\nadd s2 2072-01-05 sale cake 40.00")
+      == printed("committed #1")
+    expect run_command("b close 2026-11") == printed("2026-11 is closed")
+    expect run_command("b close 2072-01 --grace 0s") == stopped(1, "2072-01 hasn't begun")
+    expect transact("edit s1 amount=110.00\nedit s2 date=2026-12-05")
+      == printed("committed #2, with adjustments in 2026-12")
+    expect run_command("b report 2026-12") == printed("""
+      2026-12: open
+                recorded  adjustments  so far  corrections  as corrected
+        bread       0.00        10.00   10.00         0.00          0.00
+        cake       40.00         0.00   40.00         0.00         40.00
+      sales        40.00        10.00   50.00         0.00         40.00
+      expenses      0.00         0.00    0.00         0.00          0.00
+      net          40.00        10.00   50.00         0.00         40.00
+      """)
+    expect run_command("b close 2026-12") == printed("2026-12 is closed")
+  })
+}
+
 // Closes January, and then corrects an amount, a category and a date in it.
 fn close_and_correct() {
   expect run_command("b close 2027-01").stdout == closed
