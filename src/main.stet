@@ -21,6 +21,13 @@ claim never uses journal.Journal.append except [Store.record]
 // Every turn comes from `Store.take_turn`, which catches up with the other runs.
 claim never uses turns.wait_for_turn except [Store.take_turn]
 
+// No close starts before its month has begun, at 00:00 UTC on its first day.
+claim before Store.record(opened, event, _) {
+  if event is :barrier(barrier) and opened.books.barrier?.month != barrier.month {
+    last Clock.now returned now and time.date(now).year_month() >= barrier.month
+  }
+}
+
 // A month is sealed only once nobody holds it, or its deadline has passed.
 claim before Store.record(opened, event, _) {
   if event is :seal(seal) {

@@ -3,8 +3,8 @@ import sim
 import tasks
 import ./model { Edit, Id, Model, Work, month_name }
 import server/scenarios {
-  CommandResult, HostProcess, check_all_or_nothing, check_concurrent, power_loss, run_command,
-  read_file, set_disk_fault, start_command, wait, write_file,
+  CommandResult, HostProcess, check_all_or_nothing, check_concurrent, move_clock, power_loss,
+  run_command, read_file, set_disk_fault, start_command, wait, write_file,
 }
 
 const opening = """
@@ -336,6 +336,63 @@ test "a mistyped year isn't closed, on new books or once a record has it too" wi
       net          40.00        10.00   50.00         0.00         40.00
       """)
     expect run_command("b close 2026-12") == printed("2026-12 is closed")
+  })
+}
+
+fn set_clock(to: Moment) { move_clock(to - Clock.now()) }
+
+fn start_of(month: Str) -> Moment {
+  time.parse("{month}-01T00:00:00Z") else panic("a test's month is valid")
+}
+
+fn saved_files() -> (Text?, Text?) { (read_file("b/head"), read_file("b/journal")) }
+
+type Year = Int where 1971 <= it <= 9998
+type MonthOfYear = Int where 1 <= it <= 12
+
+// Where the clock stands, from the start of the month that's to be closed.
+table Lead     | offset: Duration {
+  a_year_early | -8760h
+  a_day_early  | -24h
+  just_early   | -10s
+  just_begun   | 1ms
+  a_month_on   | 744h
+  a_year_on    | 8759h
+}
+
+table GraceOption | text: Str {
+  unset           | ""
+  zero            | "--grace 0s"
+  longest         | "--grace 8760h"
+}
+
+type Past = new_books | has_a_record | has_a_record_and_a_close
+
+test "a month that's next in order closes if it has begun, and otherwise nothing is saved" (
+  year: Year,
+  month_of_year: MonthOfYear,
+  lead: Lead,
+  grace: GraceOption,
+  past: Past,
+) with scenarios {
+  month = "{year}-{month_of_year.zero_pad(2)}"
+  scenarios.run(main, autostart: false, () => {
+    expect run_command("b init") == CommandResult {}
+    if past != :new_books {
+      expect transact("add s1 {month}-05 sale tea 1").exit_code == 0
+    }
+
+    if past == :has_a_record_and_a_close { expect run_command("b close 1970-01").exit_code == 0 }
+    before = saved_files()
+
+    set_clock(start_of(month) + lead.offset)
+    reply = run_command("b close {month} {grace.text}")
+    if lead.offset < 0s {
+      expect reply == stopped(1, "{month} hasn't begun")
+      expect saved_files() == before
+    } else {
+      expect reply == printed("{month} is closed")
+    }
   })
 }
 

@@ -119,6 +119,9 @@ pub fn Store.commit(edit self, take transaction: Transaction) -> Int? {
     }
   }
 
+  // A writer may finish a close, but never starts one.
+  claim before Store.record(_, event, _) { event is not :barrier(_) }
+
   claim if succeeds and result is not none {
     last Store.record(_, event, _) returned _ and event is :commit(_)
   }
