@@ -44,6 +44,7 @@ pub fn Entry.adjustment_month(self, change: Change) -> YearMonth? {
 pub type Refusal =
   | conflict(id: Name)
   | behind_barrier(YearMonth)
+  | not_begun(YearMonth)
   | already_closed(YearMonth)
   | already_closing(YearMonth)
   | earlier_month_open(YearMonth)
@@ -58,6 +59,7 @@ Refusal is Shown {
     match self {
       :conflict(id) => "someone else changed record {id} first"
       :behind_barrier(month) => "the transaction came too late for {month}, which is being closed"
+      :not_begun(month) => "{month} hasn't begun"
       :already_closed(month) => "{month} is already closed"
       :already_closing(month) => "{month} is being closed, so finish that first"
       :earlier_month_open(month) => "{month} is still open, so close that first"

@@ -1,7 +1,7 @@
 // These tests run the real main on a simulated machine.
 import sim
 import tasks
-import ./model { Edit, Id, Model, Work, month_name }
+import ./model { Edit, Id, Model, Month, Work, month_name }
 import server/scenarios {
   CommandResult, HostProcess, check_all_or_nothing, check_concurrent, move_clock, power_loss,
   run_command, read_file, set_disk_fault, start_command, wait, write_file,
@@ -307,6 +307,7 @@ test "a held-back writer finishes a close whose closer died" with scenarios {
 
 test "mistaken closes" with scenarios {
   with_books(() => {
+    set_clock(start_of("2072-03"))  // These months have begun, so only their order is wrong.
     expect run_command("b close 2072-01")
       == stopped(1, "2027-01 is still open, so close that first")
     expect run_command("b close 2027-01 --grace={each("-1s", "9000h")}").exit_code == 2
@@ -385,9 +386,11 @@ test "a month that's next in order closes if it has begun, and otherwise nothing
     if past == :has_a_record_and_a_close { expect run_command("b close 1970-01").exit_code == 0 }
     before = saved_files()
 
-    set_clock(start_of(month) + lead.offset)
+    // The simulated machine's file dates end in 2262, so store.tests has the later clocks.
+    now = min(start_of(month) + lead.offset, start_of("2262-01"))
+    set_clock(now)
     reply = run_command("b close {month} {grace.text}")
-    if lead.offset < 0s {
+    if now < start_of(month) {
       expect reply == stopped(1, "{month} hasn't begun")
       expect saved_files() == before
     } else {
@@ -698,8 +701,11 @@ test "the owner, the bookkeeper and the importer work at once, while things fail
 type Timing = before_the_close | within_grace | after_grace | after_the_barrier | killed
 
 data Writer { timing: Timing, edits: [Edit; 2] }
-data Round { writers: [Writer; 3], is_interrupted: Bool, skips_a_month: Bool }
+data Round { writers: [Writer; 3], is_interrupted: Bool, skips_a_month: Bool, clock: Month }
 data InFlight { timing: Timing, work: Work, process: HostProcess }
+
+// All the work is done in the model's last month. A round's `clock` is only for a refused close.
+const present: Month = 7
 
 fn launch(books: Model, writer: Writer) -> InFlight {
   work = books.plan(writer.edits)
@@ -720,10 +726,14 @@ fn play_round(edit books: Model, round: Round) {
   land(edit books, flights, :before_the_close)
 
   var month = min(books.next_open() + if round.skips_a_month { 1 } else { 0 }, model.last_to_close)
-  if not books.may_close(month) {
-    expect run_command("b close {month_name(month)}").exit_code == 1
-    month = books.next_open()
+  for clock in [round.clock, present] {
+    set_clock(start_of(month_name(clock)))
+    if not books.may_close(month, clock) {
+      expect run_command("b close {month_name(month)}").exit_code == 1
+    }
   }
+
+  if not books.may_close(month, present) { month = books.next_open() }
 
   closer = start_command("b close {month_name(month)} --grace 8s")
   is_awaited = flights.any(
@@ -787,6 +797,7 @@ test "three closes with overlapping work match a plain model" (rounds: [Round; 3
   set_time_limit(120s)
   scenarios.run(main, autostart: false, () => {
     expect run_command("b init") == CommandResult {}
+    set_clock(start_of(month_name(present)))
     var books = Model {}, sealed = List<Int>()
     for round in rounds {
       play_round(edit books, round)

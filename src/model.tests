@@ -115,7 +115,8 @@ fn Model.note(edit self, id: Id, item: Item, what: Str, cents: Int) {
 
 pub fn Model.next_open(self) -> Int { @at_close.size + 1 }
 
-pub fn Model.may_close(self, month: Int) -> Bool {
+pub fn Model.may_close(self, month: Int, clock: Month) -> Bool {
+  if month > clock { return false }
   for earlier in @next_open()..month {
     if not @is_empty(earlier) { return false }
   }

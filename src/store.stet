@@ -170,9 +170,13 @@ pub fn Store.begin_close(edit self, month: YearMonth, grace: Grace?) {
 
   turn = @take_turn()
   if @books.ledger.is_closed(month) { return }
-  deadline = Clock.now() + (grace else default_grace)
+  now = Clock.now()
+  deadline = now + (grace else default_grace)
   if @books.barrier is some(standing) and standing.month == month {
     if grace is none or standing.deadline <= deadline { return }
+  } else if now < month.first_day().start_of_day() {
+    // The books can't judge this, since a replay has to accept a saved barrier on any date.
+    fail Refusal.not_begun(month)
   }
 
   @record(:barrier(Barrier { month, deadline }), turn)

@@ -1,3 +1,4 @@
+import clock { FakeClock }
 import system { FakeDisk }
 import ./ledger { Figures }
 import ./records { Record }
@@ -49,4 +50,23 @@ test "an event that's unreadable or breaks a rule is refused, even with the righ
   }
 
   expect Store.open("books") fails Trouble.damaged(how) and how.starts_with(reason)
+}
+
+test "a month begins at exactly 00:00 UTC on its first day" (month: YearMonth)
+    with Clock = FakeClock { frozen: true } {
+  midnight = time.parse("{month}-01T00:00:00Z") else panic("every month has a first day")
+  create("books")
+  var store = Store.open("books")
+
+  Clock.ms = midnight.ms() - 1
+  expect store.begin_close(month, none) fails Refusal.not_begun(named) and named == month
+  expect Store.open("books").books.barrier is none
+
+  Clock.ms = midnight.ms()
+  if "{month}" == "9999-12" {
+    expect store.begin_close(month, none) fails Refusal.last_month
+  } else {
+    store.begin_close(month, none)
+    expect Store.open("books").books.barrier == Barrier { month, deadline: midnight + 30s }
+  }
 }
