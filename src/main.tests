@@ -399,6 +399,56 @@ test "a month that's next in order closes if it has begun, and otherwise nothing
   })
 }
 
+// January then hasn't begun, so its close is like one of a future month in older books.
+fn set_clock_back() { set_clock(start_of(each("2026-12", "1982-01"))) }
+
+test "a closed month stays as it is when the clock is set back" with scenarios {
+  with_books(() => {
+    close_and_correct()
+    (shown, snapshot) = (run_command("b report"), run_command("b snapshot 2027-01"))
+    before = saved_files()
+
+    set_clock_back()
+    expect run_command("b close 2027-01") == CommandResult { stdout: closed }
+    expect run_command("b close 2026-06") == printed("2026-06 is closed")
+    expect run_command("b close 2027-02") == stopped(1, "2027-02 hasn't begun")
+    expect saved_files() == before
+    expect run_command("b report") == shown
+    expect transact("delete s1") == adjusted(3)
+    expect run_command("b snapshot 2027-01") == snapshot
+  })
+}
+
+type Ending = resumed | shortened | by_a_writer
+
+test "a close that has started can be finished when the clock is set back" with scenarios {
+  with_books(() => {
+    early = start_writer("edit s1 amount=110")
+    start_close("1m").signal(:kill)
+
+    set_clock_back()
+    expect run_command("b report 2027-01").stdout.starts_with("2027-01: closing")
+    match each(Ending.all) {
+      :resumed => {
+        closer = start_command("b close 2027-01")
+        expect closer.wait_for_exit(1s) is none
+        expect finish_writer(early) == printed("committed #2")
+        expect outcome(closer).stdout == closed
+      }
+      :shortened => {
+        expect run_command("b close 2027-01 --grace 3s").stdout == closed_on_stragglers
+        expect finish_writer(early) == adjusted(2)
+      }
+      :by_a_writer => {
+        expect finish_writer(early) == printed("committed #2")
+        expect transact("edit s2 amount=45") == adjusted(3)
+      }
+    }
+
+    expect run_command("b report 2027-01").stdout.starts_with("2027-01: closed\n")
+  })
+}
+
 // Closes January, and then corrects an amount, a category and a date in it.
 fn close_and_correct() {
   expect run_command("b close 2027-01").stdout == closed

@@ -47,6 +47,8 @@ pub fn Store.open(folder: Path) -> Store {
 fn Store.refresh(edit self) { @journal.read_new(line => replay(edit @books, line)) }
 
 fn replay(edit books: Books, line: [u8]) {
+  claim never uses Clock  // Saved events give the same books on any date.
+
   event = json.decode_saved<Event>(line) catch e {
     fail Trouble.damaged("an event can't be read: {e}")
   }
@@ -167,6 +169,18 @@ pub fn Store.begin_close(edit self, month: YearMonth, grace: Grace?) {
       and last Clock.now returned now
       and barrier.deadline == now + (grace else 30s)
   }
+
+  // The date never stands in the way of a month that has begun, or of one that's closed or closing.
+  claim if fails Refusal.not_begun(named) {
+    named == month
+      and not @books.ledger.is_closed(month)
+      and @books.barrier?.month != month
+      and last Clock.now returned now
+      and now < time.Date { year: month.year, month: month.month, day: 1 }.start_of_day()
+  }
+
+  // A refused close saves nothing.
+  claim if fails Refusal(_) { Journal.append never called }
 
   turn = @take_turn()
   if @books.ledger.is_closed(month) { return }
