@@ -51,6 +51,12 @@ months. *As corrected* is what was recorded, plus the *corrections* that later m
 | `adjustments [MONTH]` | Lists the adjustments that were booked in a month or made to it, each with its record and transaction. |
 | `history ID` | Lists every change to a record. |
 
+A close of a month that hasn't begun is refused, and saves nothing. A month begins at 00:00 UTC on its
+first day, and from then on it may be closed, even before it ends. This rule trusts the machine's
+clock, and can't catch a slip to another month that has begun. It only concerns starting a close: on
+any date, a closed month stays closed, and a close that has started can be finished. Records may be
+dated in the future.
+
 A script has one statement on each line, with words quoted as in a shell. Lines that start with `#`
 are comments.
 
@@ -69,8 +75,11 @@ can be tried again. A script stops at its first failure, and keeps its earlier c
 ## The files
 `journal` has a line of JSON for each commit, barrier and seal, and `head` has the size and checksum
 of the part that counts. Each saved head is also added to the journal as a receipt, so an older `head`
-can't hide later events. `holds/` has only locks. To back up books that are in use, copy `head` and
-then `journal`, and always restore both. Keep them on a local disk.
+can't hide later events. To back up books that are in use, copy `head` and then `journal`, and always
+restore both. Keep them on a local disk.
+
+`holds/` has only locks. Don't remove it while commands are running, or a close won't wait for their
+transactions. Don't put files in it either, since one can stop a close or a write until it's removed.
 
 Each command replays the whole journal. With a million records, a report takes under a second and
 about 600 MB.
@@ -100,6 +109,9 @@ These are proved of the commands:
   totals with adjustments and the corrected records separately, and the two agree. These proofs go as
   far as the text of each cell. The headings, the order of categories, the layout and the printing are
   only tested.
+- A close starts only if its month has begun, by the last look at the clock. The date refuses no other
+  close, nor one of a month that's closed or closing. A close that's refused at its start adds nothing
+  to the journal, and replaying an event never reads the clock.
 - A month is sealed only if the last look at its holds found none, or the clock has reached the
   deadline, which is set at the end of the grace period: 30s by default. The books never refuse a seal
   that's due. A transaction's hold is chosen after it gets a turn to write. That the locks show who
@@ -115,6 +127,7 @@ These are only tested:
   compared with every report and listing.
 - Surviving kills, power cuts and failing disks, an older `head`, and commands that overlap, on a
   simulated machine. Kills are also tried on real processes.
+- Reporting on a closed month and finishing a close after the clock is set back.
 - That a writer or a close gets its turn beside busy importers, on a slow disk.
 - Reading scripts, reading the journal back, and the text of listings and messages.
 
