@@ -109,9 +109,9 @@ These are proved of the commands:
   totals with adjustments and the corrected records separately, and the two agree. These proofs go as
   far as the text of each cell. The headings, the order of categories, the layout and the printing are
   only tested.
-- A close starts only if its month has begun, by the last look at the clock. The date refuses no other
-  close, nor one of a month that's closed or closing. A close that's refused at its start adds nothing
-  to the journal, and replaying an event never reads the clock.
+- A close starts only if its month has begun, by the last look at the clock. A month that has begun,
+  or is closed or closing, is never refused as too early. A close that's refused at its start adds
+  nothing to the journal, and replaying an event never reads the clock.
 - A month is sealed only if the last look at its holds found none, or the clock has reached the
   deadline, which is set at the end of the grace period: 30s by default. The books never refuse a seal
   that's due. A transaction's hold is chosen after it gets a turn to write. That the locks show who
