@@ -1,7 +1,9 @@
 # Notes
 
 ## Open questions about the spec
-None.
+- Is a correction still protected once the till has agreed with it? For now it isn't, as the import's
+  rule for fields implies. If the bookkeeper corrects 60 to 65, one export says 65 and the next says 70,
+  the record becomes 70 with no clash.
 
 ## Rules that must always hold
 1. A closed month's reported totals never change by a cent.
@@ -17,6 +19,10 @@ None.
 8. No close ever starts on a month that hasn't begun, and a refused close leaves the books as they were.
 9. Whatever the clock says later, a closed month stays closed with the same totals, and a close that
    has started can be finished.
+10. Without `--prefer file`, no import overwrites a correction made by hand, or brings back a deleted
+    record. A correction is a field that differs from the remembered row, or any field if there's none.
+11. Repeating the last successful import changes nothing, whatever was edited or closed in between.
+12. An import's records and remembered rows are saved together or not at all, whatever crashes.
 
 ## Other rules
 - A transaction touches a month from its first `add`, `edit` or `delete` of a record that's dated in
@@ -55,3 +61,13 @@ None.
   lost to a crash or a failing disk, or that was saved before there were receipts, relies on the head
   alone until the next write.
 - An older `head` and `journal` together are an older backup, and are read as one.
+- An import works its rows out when its turn to write comes, and touches its months from then on. If a
+  barrier holds it back, it works them out afresh after the seal, so it never exits with code 4. An edit
+  made while it waited may then clash, and `--prefer` settles that clash like any other.
+- An import that changes only remembered rows touches no month, and isn't listed by `history`.
+- A remembered row belongs to its id, so it also applies to a record that was deleted and added again by
+  hand. The books have never had an id that was only added and deleted within one transaction.
+- An export's column names are compared exactly, and no cell is trimmed. A line of spaces is blank, but
+  a line of commas is a row.
+- A bad row is listed once, by the line that it starts on, with its first fault. Of rows that share an
+  id, all but the first are bad. The good rows' clashes are listed after the bad rows.
