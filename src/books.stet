@@ -3,13 +3,22 @@
 import json { Json }
 import time { YearMonth }
 import ./ledger { Column, Figures, Ledger, Line }
-import ./records { Change, Changes, Name, Record }
+import ./records { Change, Changes, Name, Record, Rows }
 
 pub type Event = commit(Commit) | barrier(Barrier) | seal(Seal)
 pub Event is Json { is_saved = true }
 
-// `held` is the earliest month that the transaction touched before that month had a barrier.
-pub data Commit { author: Name, at: Moment, held: YearMonth, changes: Changes }
+// `held` is the earliest month that the transaction touched before that month had a barrier, and
+// is none if it touched no month. `imported` has the rows that the books are to remember.
+pub data Commit {
+  author: Name,
+  at: Moment,
+  held: YearMonth?,
+  changes: Changes,
+  imported: Rows = Map(),
+}
+
+pub Commit is Json { omits_defaults = true }
 
 // A close has begun. It covers this month, and any before it that are still open.
 pub data Barrier { month: YearMonth, deadline: Moment }
@@ -72,11 +81,15 @@ Refusal is Shown {
   }
 }
 
+// `remembered` has the row last imported for each id. `ever_deleted` includes ids that are in use
+// again.
 pub type Books {
   pub readonly ledger: Ledger = Ledger.new(),
   pub readonly barrier: Barrier? = none,
   pub readonly entries: List<Entry> = [],
   pub readonly seals: List<Seal> = [],
+  pub readonly remembered: Rows = Map(),
+  ever_deleted: Set<Name> = Set(),
 }
   claim @barrier is not some(barrier) or not ledger.is_before(barrier.month, @ledger.first_open)
   // The entries account for every cell of the ledger.
@@ -176,6 +189,9 @@ spec fn may_seal(books: Books, seal: Seal) -> Bool {
 
 pub fn Books.new() -> Books { Books {} }
 
+// Says whether there's a record with this id, or there ever was.
+pub fn Books.has_had(self, id: Name) -> Bool { @ledger.records.has(id) or @ever_deleted.has(id) }
+
 pub fn Books.apply(edit self, take event: Event) {
   claim fails == ((old self).refusal(old event) is not none)
   claim if fails { identical(self, old self) }
@@ -215,6 +231,8 @@ pub fn Books.apply(edit self, take event: Event) {
   match take event {
     :commit(commit) => {
       @ledger.commit(commit.changes)
+      remember(edit @remembered, commit.imported)
+      note_deletions(edit @ever_deleted, commit.changes)
       @entries.push(Entry { number: @entries.size + 1, commit, first_open: @ledger.first_open })
     }
     :barrier(barrier) => @barrier = barrier
@@ -223,6 +241,16 @@ pub fn Books.apply(edit self, take event: Event) {
       @barrier = none
       @seals.push(seal)
     }
+  }
+}
+
+fn remember(edit remembered: Rows, imported: Rows) {
+  for id, row in imported { remembered[id] = row }
+}
+
+fn note_deletions(edit deleted: Set<Name>, changes: Changes) {
+  for id, change in changes {
+    if change.before is not none and change.after is none { deleted.add(id) }
   }
 }
 
@@ -252,12 +280,13 @@ fn Books.commit_refusal(self, commit: Commit) -> Refusal? {
 // commits within the grace period. Any other has to wait for the seal.
 pub fn Barrier.holds_back(self, commit: Commit) -> Bool {
   claim result
-    == ((commit.held > @month or commit.at >= @deadline) and any _, change in commit.changes {
-      (change.before is some(was) and was.month() <= @month)
-        or (change.after is some(now) and now.month() <= @month)
-    })
+    == ((commit.held is not some(held) or held > @month or commit.at >= @deadline)
+      and any _, change in commit.changes {
+        (change.before is some(was) and was.month() <= @month)
+          or (change.after is some(now) and now.month() <= @month)
+      })
 
-  is_draining = commit.held <= @month and commit.at < @deadline
+  is_draining = commit.held is some(held) and held <= @month and commit.at < @deadline
   not is_draining
     and commit.changes.any(
       (_, change) => change.earliest_month() is some(month) and month <= @month

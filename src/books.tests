@@ -79,3 +79,27 @@ test "a seal needs its barrier, and the right totals" {
   expect Books.new().refusal(seal) == :no_barrier
   expect closing_january().refusal(seal) == :wrong_snapshot
 }
+
+fn committing(changes: Changes, imported: Rows = Map()) -> Event {
+  :commit(Commit { author: "ann", at: noon, held: none, changes, imported })
+}
+
+test "the last row for each id is remembered, and no barrier holds that back" {
+  (first, second) = (sale("2027-01-05", "bread", 1.00), sale("2027-01-05", "bread", 2.00))
+  var books = closing_january()
+  books.apply(committing(Map(), Map.of_pairs([("a", first), ("b", first)])))
+  books.apply(committing(Map(), Map.of_pairs([("a", second)])))
+  expect books.remembered == Map.of_pairs([("a", second), ("b", first)])
+  expect books.ledger.records.values() == [first]
+}
+
+test "the books have had a deleted record, but not one that was never committed" {
+  record = sale("2027-01-05", "bread", 1.00)
+  var books = Books.new()
+  books.apply(committing(change("a", none, none)))
+  expect not books.has_had("a")
+  books.apply(committing(change("a", none, record)))
+  expect books.has_had("a")
+  books.apply(committing(change("a", record, none)))
+  expect books.has_had("a") and not books.has_had("b")
+}

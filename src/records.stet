@@ -47,5 +47,8 @@ pub fn Change.earliest_month(self) -> YearMonth? {
 // All that one transaction does, by the id of the record.
 pub type Changes = Map<Name, Change>
 
+// Rows of the till's exports as it gave them, by id.
+pub type Rows = Map<Name, Record>
+
 expect Name.of("Café rent") is not none
 expect Name.of(each("", "a\nb", "a\tb", "\u{1b}[2J", "a\u{202e}b")) is none

@@ -33,6 +33,14 @@ test "books that the built program wrote are read" {
     == [Figures { recorded: 10000, corrections: 1000 }, Figures { adjustments: 1000 }]
 }
 
+test "events that import nothing are written as they were before there were imports" {
+  for line in sample_lines {
+    if not line.starts_with(`{"size":`) {
+      expect json.encode(json.decode_saved<Event>(line)) == line
+    }
+  }
+}
+
 test "an event that's unreadable or breaks a rule is refused, even with the right checksum" {
   (was, now, reason) = each(
     (`"after":`, `"later":`, "an event can't be read: "),
