@@ -46,14 +46,17 @@ pub fn parse(line: [u8]) -> Statement? {
 fn parse_add(operands: [Text]) -> Statement {
   [id, date, kind, category, amount, ..] = operands else fail Mistake.add_usage
   if operands.size > 6 { fail Mistake.add_usage }
-  record = Record {
+  record = parse_record(date, kind, category, amount, operands.get(5) else "")
+  :change(parse_name(id), :add(record))
+}
+
+pub fn parse_record(date: Str, kind: Str, category: Str, amount: Str, memo: Str) -> Record {
+  Record {
     date: parse_date(date),
     account: Account { kind: parse_kind(kind), category: parse_name(category) },
     amount: parse_amount(amount),
-    memo: if operands.get(5) is some(memo) { parse_memo(memo) } else { "" },
+    memo: parse_memo(memo),
   }
-
-  :change(parse_name(id), :add(record))
 }
 
 fn parse_edit(operands: [Text]) -> Statement {
@@ -91,6 +94,6 @@ fn parse_kind(word: Str) -> Kind { Kind.from_name(word) else fail Mistake.bad_ki
 
 fn parse_amount(word: Str) -> Amount { Amount.read(word) else fail Mistake.bad_amount }
 
-fn parse_name(word: Str) -> Name { Name.of(word) else fail Mistake.bad_name }
+pub fn parse_name(word: Str) -> Name { Name.of(word) else fail Mistake.bad_name }
 
 fn parse_memo(word: Str) -> Memo { Memo.of(word) else fail Mistake.bad_memo }

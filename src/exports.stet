@@ -1,0 +1,98 @@
+// Reads the till's CSV export. This module is pure.
+import csv
+import system
+import ./records { Name, Rows }
+import ./script { Mistake }
+
+// A reason to refuse an import.
+pub data Problem { line: Int, reason: Text }
+
+Problem is Shown {
+  fn text(self) -> Text { "line {@line}: {@reason}" }
+}
+
+// `rows` has only the good rows, and `lines` has the line on which each id first appears.
+pub data Export { rows: Rows = Map(), lines: Map<Name, Int> = Map(), problems: List<Problem> = [] }
+
+// How many columns there are, and where the ones that matter are.
+data Header { width: Int, id: Int, date: Int, kind: Int, category: Int, amount: Int, memo: Int }
+
+data BadLine { reason: Text }
+
+pub fn parse(file: [u8]) -> Export {
+  var export = Export {}, header: Header? = none, reader = csv.line_reader(',')
+  reader.max_row_bytes = system.no_limit
+  for line in file.split('\n') {
+    {
+      if not ends_row(edit reader, line) { continue }
+      if header is some(columns) {
+        export.add_row(reader.line, reader.row, columns)
+      } else {
+        header = parse_header(reader.row)
+      }
+    } catch e {
+      reason: Text = match e {
+        BadLine(bad) => bad.reason
+        Mistake(mistake) => mistake.message
+      }
+
+      export.problems.push(Problem { line: reader.line, reason })
+      if header is none { return export }
+    }
+  }
+
+  if reader.end() is :invalid(kind) {
+    export.problems.push(Problem { line: reader.line, reason: "{kind.message()}" })
+  } else if header is none {
+    export.problems.push(Problem { line: 1, reason: "there's no header" })
+  }
+
+  export
+}
+
+// Gives the reader a line. Returns false if it's blank, or ends inside quotes.
+fn ends_row(edit reader: csv.LineReader, line: [u8]) -> Bool {
+  match reader.add_line(line.strip_suffix("\r") else line) {
+    :row => line.has('"') or not (reader.row is [cell] and cell.is_blank())
+    :need_input => false
+    :invalid(kind) => fail BadLine { reason: "{kind.message()}" }
+  }
+}
+
+fn parse_header(cells: [Text]) -> Header {
+  Header {
+    width: cells.size,
+    id: find_column(cells, "id"),
+    date: find_column(cells, "date"),
+    kind: find_column(cells, "kind"),
+    category: find_column(cells, "category"),
+    amount: find_column(cells, "amount"),
+    memo: find_column(cells, "memo"),
+  }
+}
+
+fn find_column(cells: [Text], name: Text) -> Int {
+  at = cells.find(name) else fail BadLine { reason: "the header doesn't name {name}" }
+  if cells[at + 1..].has(name) {
+    fail BadLine { reason: "the header names {name} more than once" }
+  }
+
+  at
+}
+
+fn Export.add_row(edit self, line: Int, cells: [Text], header: Header) {
+  if cells.size != header.width {
+    fail BadLine { reason: "expected {header.width} cells, but found {cells.size}" }
+  }
+
+  id = script.parse_name(cells[header.id])
+  if @lines.has(id) { fail BadLine { reason: "the id {id} is repeated" } }
+  @lines[id] = line
+  @rows[id] = script.parse_record(
+    cells[header.date],
+    cells[header.kind],
+    cells[header.category],
+    cells[header.amount],
+    cells[header.memo],
+  )
+}
