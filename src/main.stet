@@ -5,7 +5,9 @@ import system
 import time { YearMonth }
 import ./books { Books, Refusal }
 import ./drafts { Misfit }
+import ./exports { Export, Problem }
 import ./holds
+import ./imports { Clash, Side, Unsettled }
 import ./journal { Trouble }
 import ./listings
 import ./records { Name }
@@ -43,17 +45,24 @@ claim before Store.record(opened, event, _) {
 data Options { folder: cli.File, command: Command }
 
 type Command =
-  | init                                   // start new books
-  | run(script: cli.File?, RunOptions)     // run a script's transactions, or standard input's
+  | init  // start new books
+  | run(script: cli.File?, RunOptions)  // run a script's transactions, or standard input's
+  | import_file(file: cli.File, ImportOptions)  // import the till's CSV export
   | close(month: YearMonth, CloseOptions)  // close a month, or resume an interrupted close
-  | report(month: YearMonth?)              // show totals, as closed and as corrected
-  | records(month: YearMonth?)             // list the records, as corrected
-  | snapshot(month: YearMonth)             // list a closed month's records, as closed
-  | adjustments(month: YearMonth?)         // list the adjustments booked in a month, or made to it
-  | history(id: Name)                      // list every change to a record
+  | report(month: YearMonth?)  // show totals, as closed and as corrected
+  | records(month: YearMonth?)  // list the records, as corrected
+  | snapshot(month: YearMonth)  // list a closed month's records, as closed
+  | adjustments(month: YearMonth?)  // list the adjustments booked in a month, or made to it
+  | history(id: Name)  // list every change to a record
 
 data RunOptions {
   author: Name = "unnamed",  // who is making these changes
+}
+
+data ImportOptions {
+  author: Name = "unnamed",  // who is making these changes
+  prefer: Side?,             // which side wins a clash
+  dry_run: Bool,             // say what would happen, and save nothing
 }
 
 data CloseOptions {
@@ -61,7 +70,9 @@ data CloseOptions {
 }
 
 Options is cli.Cli { folder as "BOOKS", command as "COMMAND" }
+Command is cli.Cli { import_file as "import" }
 RunOptions is cli.Cli { author as "--as NAME" }
+ImportOptions is cli.Cli { author as "--as NAME", prefer as "--prefer SIDE" }
 
 table Failure | exit_code: u8 {
   refused     | 1
@@ -101,16 +112,16 @@ fn explained<T>(
   }
 }
 
-fn unreadable_script(cause: io.Error) -> Stop {
+fn unreadable_input(cause: io.Error) -> Stop {
   is_misnamed = cause.reason is :missing | :denied | :invalid | :is_folder | :not_folder | :not_file
   Stop { failure: if is_misnamed { :bad_usage } else { :storage }, message: "{cause}" }
 }
 
 fn run_script(folder: Path, script: Path?, author: Name) {
-  var input = io.reader_or_stdin(script) catch e { fail unreadable_script(e) }
+  var input = io.reader_or_stdin(script) catch e { fail unreadable_input(e) }
   var session = Session.new(Store.open(folder), author)
   loop {
-    line = (input.read_line() catch e { fail unreadable_script(e) }) else break
+    line = (input.read_line() catch e { fail unreadable_input(e) }) else break
     reply = explained(() => session.run_line(line)) catch stop {
       fail Stop { ..stop, message: "line {session.line_number}: {stop.message}" }
     }
@@ -119,6 +130,49 @@ fn run_script(folder: Path, script: Path?, author: Name) {
   }
 
   session.finish()
+}
+
+fn import_file(folder: Path, file: Path, options: ImportOptions) {
+  contents = io.reader(file).read_all() catch e { fail unreadable_input(e) }
+  export = exports.parse(contents)
+  reply = run_import(Store.open(folder), export, options) catch Unsettled { clashes } {
+    fail refuse_import(export, clashes)
+  }
+
+  print(reply)
+}
+
+// Returns what to tell the user.
+fn run_import(take opened: Store, export: Export, options: ImportOptions) -> Text {
+  rows = export.rows
+  if not export.problems.is_empty() {
+    _ = imports.work_out(opened.books, rows, options.prefer)  // Any clashes are listed too.
+    fail refuse_import(export, [])
+  }
+
+  if options.dry_run {
+    plan = imports.work_out(opened.books, rows, options.prefer)
+    return "{imports.counts(rows, plan.changes)}\nnothing saved\n"
+  }
+
+  number = opened.import_rows(rows, options.prefer, options.author)
+    else return "{imports.counts(rows, Map())}\nnothing to commit\n"
+  entry = opened.books.entries[number - 1]
+  "{imports.counts(rows, entry.commit.changes)}\n{session.commit_reply(entry)}\n"
+}
+
+// Lists the reasons on standard error, and returns how to stop.
+fn refuse_import(export: Export, clashes: [Clash]) -> Stop {
+  problems = export.problems
+    + clashes.map(clash => Problem { line: export.lines[clash.id], reason: "{clash}" })
+  io.print_error(problems.map(problem => "{problem}").join("\n"))
+  advice = if clashes.is_empty() {
+    ""
+  } else {
+    " (--prefer books or --prefer file settles clashes)"
+  }
+
+  Stop { failure: :refused, message: "nothing was imported{advice}" }
 }
 
 fn close(folder: Path, month: YearMonth, grace: Grace?) {
@@ -150,6 +204,7 @@ fn run(folder: Path, command: Command) {
   match command {
     :init => store.create(folder)
     :run(script, options) => run_script(folder, script?.path(), options.author)
+    :import_file(file, options) => import_file(folder, file.path(), options)
     :close(month, options) => close(folder, month, options.grace)
     :report(some(month)) => print(report.one_month(Store.open(folder).books, month))
     :report(none) => print(report.all_months(Store.open(folder).books))

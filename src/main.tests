@@ -858,3 +858,94 @@ test "three closes with overlapping work match a plain model" (rounds: [Round; 3
     expect_listings(books, sealed)
   })
 }
+
+fn write_export(name: Str, rows: Str) {
+  write_file(name, "id,date,kind,category,amount,memo\n{rows}\n")
+}
+
+fn import_rows(rows: Str, options: Str = "") -> CommandResult {
+  write_export("till.csv", rows)
+  run_command("b import till.csv {options}")
+}
+
+fn clashed(reasons: Str) -> CommandResult {
+  advice = "monthend: nothing was imported (--prefer books or --prefer file settles clashes)"
+  CommandResult { exit_code: 1, stderr: "{reasons}\n{advice}\n" }
+}
+
+test "overlapping exports are imported without undoing the bookkeeper's work" with scenarios {
+  scenarios.run(main, autostart: false, () => {
+    expect run_command("b init") == CommandResult {}
+    write_file(
+      "first.csv",
+      """
+        \u{feff}date,id,till,kind,category,amount,memo\r
+        2026-11-05,s1,front,sale,bread,100,"stall, north"\r
+        2026-11-06,s2,front,sale,bread,40.00,\r
+        \r
+        2026-11-30,e1,back,expense,rent,60.00,\r\n
+        """,
+    )
+    expect run_command("b import first.csv --as importer")
+      == printed("3 added, 0 updated, 0 unchanged\ncommitted #1")
+    expect transact("edit s1 category=cake\ndelete s2\nedit e1 amount=65.00")
+      == printed("committed #2")
+    expect run_command("b close 2026-11") == printed("2026-11 is closed")
+
+    second = """
+      s1,2026-11-05,sale,bread,105.00,"stall, north"
+      s2,2026-11-06,sale,bread,40,
+      e1,2026-11-30,expense,rent,70.00,November
+      s3,2026-12-01,sale,bread,20.00,
+      """
+    expect import_rows(second)
+      == clashed("line 4: record e1 has amount 65.00 in the books, but 70.00 in the file")
+    expect import_rows(second, "--prefer books")
+      == printed("1 added, 2 updated, 1 unchanged\ncommitted #3, with adjustments in 2026-12")
+    expect import_rows(second, each("", "--prefer books", "--prefer file"))
+      == printed("0 added, 0 updated, 4 unchanged\nnothing to commit")
+    expect run_command("b records") == printed("""
+      id  date        kind     category  amount  memo
+      s1  2026-11-05  sale     cake      105.00  stall, north
+      e1  2026-11-30  expense  rent       65.00  November
+      s3  2026-12-01  sale     bread      20.00
+      """)
+    expect lines_from("history s2")[0].contains(" importer 2026-11 entry s2 ")
+  })
+}
+
+test "a refused import lists every reason, and saves nothing" with scenarios {
+  with_books(() => {
+    expect transact("delete s2") == printed("committed #2")
+    before = saved_files()
+    rows = """
+      i1,2027-01-10,sale,web,1,
+      i2,2027-01-10,gift,web,1,
+      s2,2027-01-20,sale,cake,40,
+      s1,2027-01-05,sale,bread,99,
+      i3
+      """
+    option = each("", "--dry-run")
+    bad_rows = "line 3: expected sale or expense\nline 6: expected 6 cells, but found 1"
+    expect import_rows(rows, "{option} --prefer {each("books", "file")}")
+      == CommandResult { exit_code: 1, stderr: "{bad_rows}\nmonthend: nothing was imported\n" }
+    expect import_rows(rows, option) == clashed("""
+      {bad_rows}
+      line 4: record s2 was deleted
+      line 5: record s1 has amount 100.00 in the books, but 99.00 in the file
+      line 5: record s1 has memo "market stall" in the books, but "" in the file
+      """)
+    expect saved_files() == before
+  })
+}
+
+test "mistaken imports, and an empty one" with scenarios {
+  with_books(() => {
+    expect run_command("b import x") == stopped(2, "\"x\": no such file or folder")
+    expect run_command("b import {each("", "b")}").exit_code == 2
+    expect import_rows("", "--prefer till").exit_code == 2
+    expect run_command("typo import till.csv").exit_code == 2
+    expect import_rows("") == printed("0 added, 0 updated, 0 unchanged\nnothing to commit")
+    expect import_rows("", "--dry-run") == printed("0 added, 0 updated, 0 unchanged\nnothing saved")
+  })
+}

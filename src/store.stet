@@ -7,8 +7,9 @@ import time { YearMonth }
 import ./books { Barrier, Books, Commit, Event, Refusal, Seal }
 import ./drafts { Action }
 import ./holds { Hold }
+import ./imports { Plan, Side }
 import ./journal { Journal, Trouble }
-import ./records { Changes, Name }
+import ./records { Changes, Name, Rows }
 import ./turns
 
 pub const default_grace = 30s
@@ -97,13 +98,15 @@ pub fn Store.stage(edit self, edit transaction: Transaction, id: Name, action: A
   month = transaction.changes[id].earliest_month() else return
   if transaction.touched is some(earlier) and earlier <= month { return }
 
-  _turn = @take_turn()
-  held = @books.month_to_hold(month)
-  if transaction.hold is not some(hold) or held < hold.month {
-    transaction.hold = holds.acquire(@folder, held)
-  }
-
+  turn = @take_turn()
+  @extend_hold(edit transaction.hold, month, turn)
   transaction.touched = month
+}
+
+// Makes a transaction's hold cover a month that it touches.
+fn Store.extend_hold(self, edit hold: Hold?, touched: YearMonth, _turn: io.Lock) {
+  held = @books.month_to_hold(touched)
+  if hold is not some(so_far) or held < so_far.month { hold = holds.acquire(@folder, held) }
 }
 
 // Returns the transaction's number, or none if it has no changes. If a barrier holds it back, this
@@ -156,6 +159,31 @@ pub fn Store.commit(edit self, take transaction: Transaction) -> Int? {
 
     _ = take turn
     _ = tasks.sleep(poll_interval)
+  }
+}
+
+// Imports the rows in one transaction. Returns its number, or none if nothing would change. The
+// rows are worked out in the turn that saves them, so nobody can change the books in between.
+pub fn Store.import_rows(edit self, rows: Rows, prefer: Side?, author: Name) -> Int? {
+  var hold: Hold? = none  // This outlasts a wait for one close, so that the next one waits for it.
+  loop {
+    turn = @take_turn()
+    at = Clock.now()
+    Plan { changes, imported } = take imports.work_out(@books, rows, prefer)
+    if imported.is_empty() { return none }
+    if changes.filter_map((_, change) => change.earliest_month()).min() is some(month) {
+      @extend_hold(edit hold, month, turn)
+    }
+
+    commit = Commit { author, at, held: hold?.month, changes, imported }
+    if @books.barrier is some(barrier) and barrier.holds_back(commit) {
+      _ = take turn
+      @finish_close(barrier.month, _ => {})
+      continue
+    }
+
+    @record(:commit(commit), turn)
+    return @books.entries.size
   }
 }
 
