@@ -633,7 +633,8 @@ test "whatever fails, a transaction is saved whole or not at all" with scenarios
 test "whichever call the disk fails, a command that stops has exit code 3" with scenarios {
   with_books(() => {
     write_file("script", correction)
-    command = each("b run script", "b close 2027-01", "b report", "new init")
+    write_export("till.csv", first_export)
+    command = each("b run script", "b import till.csv", "b close 2027-01", "b report", "new init")
     reply = simulate(only: [:error], () => run_command(command))
     expect reply.exit_code == if reply.stderr.contains("monthend: ") { 3 } else { 0 }
   })
@@ -947,5 +948,147 @@ test "mistaken imports, and an empty one" with scenarios {
     expect run_command("typo import till.csv").exit_code == 2
     expect import_rows("") == printed("0 added, 0 updated, 0 unchanged\nnothing to commit")
     expect import_rows("", "--dry-run") == printed("0 added, 0 updated, 0 unchanged\nnothing saved")
+  })
+}
+
+const first_export = "i1,2027-01-10,sale,web,1,\ni2,2027-02-10,sale,web,2,"
+
+const revised_export =
+  "i1,2027-01-10,sale,web,5,\ni2,2027-02-10,sale,web,2,\ni3,2027-02-11,sale,web,3,"
+
+const revised_counts = "1 added, 1 updated, 1 unchanged"
+
+// Runs a scene on books that have the first export. The revised one is in revised.csv.
+fn with_first_export(scene: fn()) {
+  with_books(() => {
+    expect import_rows(first_export) == printed("2 added, 0 updated, 0 unchanged\ncommitted #2")
+    write_export("revised.csv", revised_export)
+    scene()
+  })
+}
+
+test "a close holds back only an import that changes its month's records" with scenarios {
+  with_first_export(() => {
+    early = start_writer("edit s1 amount=110")
+    closer = start_close("1m")
+    before = saved_files()
+    expect run_command("b import revised.csv --dry-run")
+      == printed("{revised_counts}\nnothing saved")
+    expect import_rows(first_export).stdout.ends_with("nothing to commit\n")
+    expect saved_files() == before
+    expect import_rows("s2,2027-01-20,sale,cake,40,\ne1,2027-01-01,sale,tea,1,", "--prefer books")
+      == printed("0 added, 0 updated, 2 unchanged\ncommitted #3")
+    expect import_rows("{first_export}\nf1,2027-02-01,sale,tea,1,")
+      == printed("1 added, 0 updated, 2 unchanged\ncommitted #4")
+
+    importer = start_command("b import revised.csv")
+    expect importer.wait_for_exit(5s) is none and closer.exit_code() is none
+    expect finish_writer(early) == printed("committed #5")
+    expect closer.wait_for_exit(1s) == 0 and closer.stdout() == closed
+    expect outcome(importer)
+      == printed("{revised_counts}\ncommitted #6, with adjustments in 2027-02")
+  })
+}
+
+// Starts the revised import behind a barrier, which has 10s to run and whose closer has died.
+fn start_held_back_import() -> HostProcess {
+  early = start_writer("edit s1 amount=110")
+  start_close("12s").signal(:kill)
+  importer = start_command("b import revised.csv")
+  expect importer.wait_for_exit(1s) is none and early.exit_code() is none
+  importer
+}
+
+type Meanwhile = same_added | other_added | added_and_deleted | row_revised
+
+test "an import that waited for a close works its rows out afresh" with scenarios {
+  with_first_export(() => {
+    importer = start_held_back_import()
+    reply = "committed #4, with adjustments in 2027-02"
+    match each(Meanwhile.all) {
+      :same_added => {
+        expect transact("add i3 2027-02-11 sale web 3").exit_code == 0
+        expect outcome(importer) == printed("0 added, 1 updated, 2 unchanged\n{reply}")
+      }
+      :other_added => {
+        expect transact("add i3 2027-02-11 sale web 4").exit_code == 0
+        expect outcome(importer)
+          == clashed("line 4: record i3 has amount 4.00 in the books, but 3.00 in the file")
+      }
+      :added_and_deleted => {
+        expect transact("add i3 2027-02-11 sale web 3").exit_code == 0
+        expect transact("delete i3").exit_code == 0
+        expect outcome(importer) == clashed("line 4: record i3 was deleted")
+      }
+      :row_revised => {
+        expect import_rows("i2,2027-02-10,sale,web,9,").exit_code == 0
+        expect outcome(importer) == printed("1 added, 2 updated, 0 unchanged\n{reply}")
+      }
+    }
+  })
+}
+
+test "the next close waits for an import whose adjustments it would book" with scenarios {
+  with_first_export(() => {
+    early = start_writer("edit s1 amount=110")
+    closer = start_close("1m")
+    importer = start_command("b import revised.csv")
+    wait(1s)
+    simulate(only: [], () => {
+      early.signal(:kill)
+      expect run_command("b close 2027-01").stdout == closed
+      expect run_command("b close 2027-02").stdout == "2027-02 is closed\n"
+      expect outcome(importer)
+        == printed("{revised_counts}\ncommitted #3, with adjustments in 2027-02")
+      expect outcome(closer).stdout == closed
+    })
+  })
+}
+
+test "a script that hadn't seen an import's change is refused" with scenarios {
+  with_first_export(() => {
+    slow = start_writer("edit i1 category=shop")
+    expect run_command("b import revised.csv") == printed("{revised_counts}\ncommitted #3")
+    expect finish_writer(slow) == stopped(4, "line 3: someone else changed record i1 first")
+  })
+}
+
+// The dry runs show which rows are remembered: with the wrong ones, they count no update.
+const import_reads: List<Text> = [
+  "b report",
+  "b records",
+  "b import till.csv --dry-run",
+  "b import revised.csv --dry-run",
+]
+
+test "whatever fails, an import's records and rows are saved together or not at all"
+    with scenarios {
+  set_time_limit(120s)
+  with_first_export(() => {
+    if each(true, false) { expect run_command("b close 2027-01").stdout == closed }
+    check_all_or_nothing("b import revised.csv", reads: import_reads, ignored_files: [
+      "b/journal", "b/head",
+    ])
+  })
+}
+
+test "an import and another command at once act as if one ran after the other" with scenarios {
+  set_time_limit(120s)
+  with_first_export(() => {
+    write_export("other.csv", "i1,2027-01-10,sale,shop,1,\ni2,2027-02-10,sale,web,9,")
+    (other, input) = each(
+      ("b run", "begin\nedit i1 amount=7\ncommit"),
+      ("b run", "begin\nedit i1 category=shop\ncommit"),
+      ("b run", "begin\ndelete i1\ncommit"),
+      ("b import other.csv", ""),
+      ("b close 2027-01", ""),
+    )
+    check_concurrent(
+      "b import revised.csv",
+      other,
+      reads: import_reads,
+      busy: ["someone else changed record"],
+      second_input: input,
+    )
   })
 }
