@@ -1,7 +1,7 @@
 // These tests run the real main on a simulated machine.
 import sim
 import tasks
-import ./model { Edit, Id, Model, Month, Work, month_name }
+import ./model { Edit, Field, Id, Item, Items, Model, Month, Prefer, Work, month_name }
 import server/scenarios {
   CommandResult, HostProcess, check_all_or_nothing, check_concurrent, move_clock, power_loss,
   run_command, read_file, set_disk_fault, start_command, wait, write_file,
@@ -1090,5 +1090,84 @@ test "an import and another command at once act as if one ran after the other" w
       busy: ["someone else changed record"],
       second_input: input,
     )
+  })
+}
+
+// Copies one field from `source`.
+data Revision { id: Id, field: Field, source: Item }
+
+type Handwork = correct(Revision) | copy_from_the_till(Id) | delete(Id)
+
+// The till and the bookkeeper both change some records, and then the till's export is imported.
+data Shift {
+  revisions: [Revision; 3],
+  handwork: [Handwork; 2],
+  closes_a_month: Bool,
+  omitted: Id?,
+  prefer: Prefer,
+}
+
+fn do_handwork(edit books: Model, till: Items, handwork: Handwork) {
+  wanted = match handwork {
+    :correct(Revision { id, field, source }) => {
+      var item = books.items.get(id) else till[id]
+      item.copy_field(field, source)
+      Edit { id, item }
+    }
+    :copy_from_the_till(id) => Edit { id, item: till[id] }
+    :delete(id) => Edit { id, item: none }
+  }
+
+  work = books.plan([wanted])
+  expect books.commit(work) and transact(work.script).exit_code == 0
+}
+
+fn expect_import(edit books: Model, rows: Items, prefer: Prefer) {
+  text = rows.map((id, row) => "{id.name},{row.fields().join(",")}").join("\n")
+  before = saved_files()
+  dry_run = import_rows(text, "{prefer.option} --dry-run")
+  expect saved_files() == before
+  real = import_rows(text, prefer.option)
+  match books.import_rows(rows, prefer) {
+    :accepted(counts, reply) => {
+      expect dry_run == printed("{counts}\nnothing saved")
+      expect real == printed("{counts}\n{reply}")
+    }
+    :refused(clashes) => {
+      expect real == dry_run and real.exit_code == 1 and real.stdout == ""
+      expect saved_files() == before
+      listed = real.stderr.lines()
+      expect listed.size == clashes.size + 1
+      for at, clash in clashes { expect listed[at].starts_with(clash) }
+    }
+  }
+}
+
+test "imports between corrections and closes match a plain model" (
+  first_rows: [Item; 4],
+  shifts: [Shift; 5],
+) with scenarios {
+  set_time_limit(120s)
+  scenarios.run(main, autostart: false, () => {
+    expect run_command("b init") == CommandResult {}
+    set_clock(start_of(month_name(present)))
+    var books = Model {}, sealed = List<Int>()
+    var till = Map.of(Id.all, id => (id, first_rows[Int(id)]))
+    for shift in shifts {
+      for Revision { id, field, source } in shift.revisions { till[id].copy_field(field, source) }
+      for handwork in shift.handwork { do_handwork(edit books, till, handwork) }
+      if shift.closes_a_month {
+        month = books.next_open()
+        expect run_command("b close {month_name(month)}").exit_code == 0
+        books.close_through(month)
+        sealed.push(month)
+      }
+
+      var rows = copy till
+      rows.retain((id, _) => shift.omitted != id)
+      expect_import(edit books, rows, shift.prefer)
+    }
+
+    expect_listings(books, sealed)
   })
 }

@@ -25,7 +25,7 @@ pub fn Item.date(self) -> Text {
   if @day is :first { "{month_name(@month)}-01" } else { month_ends[@month - 1] }
 }
 
-fn Item.fields(self) -> List<Text> {
+pub fn Item.fields(self) -> List<Text> {
   [@date(), @kind.name, @category.name, money(@cents), @memo.name]
 }
 
@@ -34,6 +34,19 @@ const field_names: List<Text> = ["date", "kind", "category", "amount", "memo"]
 type Dollars = Decimal(2)
 
 fn money(cents: Int) -> Text { "{Dollars.units(cents)}" }
+
+// A position in `field_names`.
+pub type Field = Int where 0 <= it <= 4
+
+pub fn Item.copy_field(edit self, field: Field, source: Item) {
+  match field {
+    0 => (@month, @day) = (source.month, source.day)
+    1 => @kind = source.kind
+    2 => @category = source.category
+    3 => @cents = source.cents
+    else => @memo = source.memo
+  }
+}
 
 // Sets a record, or deletes it.
 pub data Edit { id: Id, item: Item? }
@@ -49,6 +62,7 @@ pub data Model {
   at_close: List<Items> = [],
   commits: Int = 0,
   notes: List<Note> = [],
+  remembered: Items = Map(),
 }
 
 // A transaction in flight: what it saw, and what it wants.
@@ -102,6 +116,65 @@ pub fn Model.commit(edit self, work: Work) -> Bool {
   }
 
   true
+}
+
+pub table Prefer | option: Str {
+  neither        | ""
+  books          | "--prefer books"
+  file           | "--prefer file"
+}
+
+// The two lines of an import's answer, or how each line about a clash starts.
+pub type Answer = accepted(counts: Text, reply: Text) | refused(List<Text>)
+
+pub fn Model.import_rows(edit self, rows: Items, prefer: Prefer) -> Answer {
+  var work = Work {}, clashes = List<Text>()
+  for at, id in rows.keys() {
+    wanted = @reconcile(id, rows[id], prefer, what => {
+      clashes.push("line {at + 2}: record {id.name} {what}")
+    })
+
+    if wanted != @items.get(id) { work.wanted[id] = wanted }
+  }
+
+  if prefer == :neither and not clashes.is_empty() { return :refused(clashes) }
+  added = work.wanted.count((id, _) => not @items.has(id))
+  updated = work.wanted.count((id, _) => @items.has(id))
+  counts = "{added} added, {updated} updated, {rows.size - added - updated} unchanged"
+  if rows.all((id, row) => @remembered.get(id) == row) {
+    return :accepted(counts, "nothing to commit")
+  }
+
+  earlier_notes = @notes.size
+  if work.wanted.is_empty() { @commits += 1 } else { _ = @commit(work) }
+  for id, row in rows { @remembered[id] = row }
+  var reply = "committed #{@commits}"
+  if @notes[earlier_notes..].any(it => it.month != it.booked_in) {
+    reply.add(", with adjustments in {month_name(@next_open())}")
+  }
+
+  :accepted(counts, reply)
+}
+
+fn Model.reconcile(self, id: Id, row: Item, prefer: Prefer, clash: fn(Str)) -> Item? {
+  last = @remembered.get(id)
+  if @history(id).is_empty() { return row }
+  if last == row { return @items.get(id) }
+  var item = @items.get(id) else {
+    clash("was deleted")
+    return if prefer == :file { row } else { none }
+  }
+
+  for field in 0..5 {
+    (value, new) = (item.fields()[field], row.fields()[field])
+    remembered = last.map(it => it.fields()[field])
+    if remembered == new { continue }
+    is_clash = remembered != value and new != value
+    if is_clash { clash("has {field_names[field]} ") }
+    if not is_clash or prefer == :file { item.copy_field(field, row) }
+  }
+
+  item
 }
 
 fn Model.note(edit self, id: Id, item: Item, what: Str, cents: Int) {
