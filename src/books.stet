@@ -209,6 +209,21 @@ pub fn Books.apply(edit self, take event: Event) {
     }
   }
 
+  // A commit's rows are remembered along with its changes, and nothing else changes or forgets one.
+  claim every id: Name {
+    @remembered.get(id)
+      == if succeeds and old event is :commit(commit) and commit.imported.has(id) {
+        commit.imported.get(id)
+      } else {
+        (old @remembered).get(id)
+      }
+  }
+
+  // The books have had an id from when it first has a record, and for good.
+  claim every id: Name {
+    @has_had(id) == ((old self).has_had(id) or @ledger.records.has(id))
+  }
+
   // A barrier stands from when it's accepted until its seal, which closes its month and no later
   // one.
   claim match old event {
@@ -245,10 +260,20 @@ pub fn Books.apply(edit self, take event: Event) {
 }
 
 fn remember(edit remembered: Rows, imported: Rows) {
+  claim every id: Name {
+    remembered.get(id) == if imported.has(id) { imported.get(id) } else { (old remembered).get(id) }
+  }
+
   for id, row in imported { remembered[id] = row }
 }
 
 fn note_deletions(edit deleted: Set<Name>, changes: Changes) {
+  claim every id: Name {
+    deleted.has(id)
+      == ((old deleted).has(id)
+        or changes.get(id) is some(change) and change.before is not none and change.after is none)
+  }
+
   for id, change in changes {
     if change.before is not none and change.after is none { deleted.add(id) }
   }

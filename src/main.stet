@@ -144,6 +144,15 @@ fn import_file(folder: Path, file: Path, options: ImportOptions) {
 
 // Returns what to tell the user.
 fn run_import(take opened: Store, export: Export, options: ImportOptions) -> Text {
+  // With no lock, it can neither wait for a close nor delay one.
+  claim if options.dry_run or not export.problems.is_empty() {
+    Store.record never called and io.lock never called
+  }
+
+  claim before Store.import_rows(_, given, prefer, _) {
+    identical(given, export.rows) and prefer == options.prefer
+  }
+
   rows = export.rows
   if not export.problems.is_empty() {
     _ = imports.work_out(opened.books, rows, options.prefer)  // Any clashes are listed too.

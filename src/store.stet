@@ -78,6 +78,7 @@ fn Store.record(edit self, take event: Event, _turn: io.Lock) {
   }
 
   claim if succeeds { Journal.append returned _ }
+  claim if fails Refusal(refusal) { refusal is not :not_begun(_) }
 
   if @books.refusal(event) is some(refusal) { fail refusal }
   @journal.append(json.encode(event))
@@ -117,6 +118,7 @@ pub fn Store.commit(edit self, take transaction: Transaction) -> Int? {
   claim before Store.record(_, event, _) {
     if event is :commit(commit) {
       identical(commit.changes, old transaction.changes)
+        and commit.imported.is_empty()
         and old transaction.hold?.month == commit.held
         and after Store.take_turn(_) returned _ {
           any Clock.now returned now { now == commit.at }
@@ -165,6 +167,34 @@ pub fn Store.commit(edit self, take transaction: Transaction) -> Int? {
 // Imports the rows in one transaction. Returns its number, or none if nothing would change. The
 // rows are worked out in the turn that saves them, so nobody can change the books in between.
 pub fn Store.import_rows(edit self, rows: Rows, prefer: Side?, author: Name) -> Int? {
+  // What's saved is right for the books as they are at that moment, whatever happened in a wait.
+  claim before Store.record(opened, event, _) {
+    match event {
+      :commit(commit) => imports.is_import(opened.books, rows, prefer, commit.changes)
+        and (prefer is not none or not imports.has_clash(opened.books, rows))
+        and (prefer == :file or imports.spares_handwork(opened.books, commit.changes))
+        and not imports.remembers_all(opened.books, rows)
+      :barrier(_) => false
+      :seal(_) => true
+    }
+  }
+
+  // It's a single transaction, which leaves every row remembered, so a repeat has nothing to save.
+  claim before Store.record(_, _, _) {
+    every Store.record(_, earlier, _) returned _ { earlier is :seal(_) }
+  }
+
+  claim if succeeds { imports.remembers_all(@books, rows) }
+  claim if succeeds and result is not none { result == @books.entries.size }
+
+  // As in a script, the month to hold is chosen after getting the turn.
+  claim before holds.acquire(_, month) {
+    Store.take_turn returned _
+      and after Store.take_turn(_) returned _ {
+        any Books.month_to_hold(_, _) returned held { held == month }
+      }
+  }
+
   var hold: Hold? = none  // This outlasts a wait for one close, so that the next one waits for it.
   loop {
     turn = @take_turn()
