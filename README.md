@@ -39,11 +39,51 @@ net          50.00         0.00      50.00        60.00        110.00
 *As closed* is what was *recorded* in the month, plus the *adjustments* that it booked for earlier
 months. *As corrected* is what was recorded, plus the *corrections* that later months booked for it.
 
+## Importing the till's exports
+```sh
+monthend shop init
+cat > till.csv <<END
+id,date,kind,category,amount,memo
+t1,2027-01-05,sale,bread,100,"stall, north"
+END
+monthend shop import till.csv --as importer
+printf 'begin\nedit t1 category=cake\ncommit\n' | monthend shop run --as bookkeeper
+
+# The next export revises t1's amount. The record gets that, and keeps the bookkeeper's category.
+cat > till.csv <<END
+id,date,kind,category,amount,memo
+t1,2027-01-05,sale,bread,105,"stall, north"
+t2,2027-01-06,sale,bread,40,
+END
+monthend shop import till.csv --as importer
+```
+```text
+1 added, 1 updated, 0 unchanged
+committed #3
+```
+**Import exports in the order that they were made. An older export after a newer one counts as a
+revision back.** `--dry-run` gives the counts or the refusal first, and saves nothing.
+
+The file is UTF-8 CSV. Its header names those six columns once each, in any order, and others are
+ignored. Values are read as in `add`. The books remember the row last imported for each id:
+- An id that the books have never had is added. Records that the file omits are left alone.
+- A row that equals the remembered one changes nothing, even if its record was edited or deleted since.
+- Otherwise, each field that differs from the remembered row is set in the record. It *clashes* if the
+  record's value is neither the remembered one nor the new one. In a record that was never imported,
+  each field that differs clashes. A deleted record clashes too.
+
+A bad header, a bad row or a clash refuses the whole import, and each is listed on standard error as
+`line N: reason`. `--prefer books` instead keeps each clashing field or deletion. `--prefer file` takes
+the row's value, or restores the deleted record, which counts as added. Either way the row is
+remembered, so the clash doesn't come back. An import is one transaction, and meets a close as a script
+does.
+
 ## Commands
 | `monthend BOOKS …` | |
 |-|-|
 | `init` | Starts new books in the folder BOOKS. |
 | `run [SCRIPT] [--as NAME]` | Runs a script, or standard input as it arrives. |
+| `import FILE [--as NAME] [--prefer books\|file] [--dry-run]` | Imports the till's CSV export. |
 | `close MONTH [--grace 30s]` | Closes a month for good. If it's interrupted, run it again. |
 | `report [MONTH]` | Shows a month's totals, or every month's and their reconciliation. |
 | `records [MONTH]` | Lists the records as corrected. |
@@ -68,15 +108,17 @@ are comments.
 | `delete ID` | |
 | `pause 2s` | Waits, leaving any transaction in flight. |
 
-The exit code is 1 if a statement or a close was refused, 2 for a wrong command line, 3 for trouble
-with the disk or the output, and 4 if someone else changed a record first, so that the transaction
-can be tried again. A script stops at its first failure, and keeps its earlier commits.
+The exit code is 1 if a statement, an import or a close was refused, 2 for a wrong command line or a
+missing file, 3 for trouble with the disk or the output, and 4 if someone else changed a record first,
+so that the transaction can be tried again. A script stops at its first failure, and keeps its earlier
+commits.
 
 ## The files
 `journal` has a line of JSON for each commit, barrier and seal, and `head` has the size and checksum
 of the part that counts. Each saved head is also added to the journal as a receipt, so an older `head`
 can't hide later events. To back up books that are in use, copy `head` and then `journal`, and always
-restore both. Keep them on a local disk.
+restore both. Keep them on a local disk. An import's remembered rows are in its commit's line, which a
+build from before `import` refuses as damaged.
 
 `holds/` has only locks. Don't remove it while commands are running, or a close won't wait for their
 transactions. Don't put files in it either, since one can stop a close or a write until it's removed.
@@ -94,6 +136,8 @@ These are proved of the books that each command builds from the journal, for any
   refused and changes nothing. Its adjustments go only to the next open month.
 - A commit is refused exactly if a record isn't as its writer saw it, or if it touches a closing month
   and either didn't hold that month or missed the deadline. Working out who held a month is only tested.
+- A commit's rows are remembered along with its changes, and nothing else changes a remembered row. The
+  books know exactly which ids have ever had a record.
 - A barrier is accepted exactly if its month may close next, by the order in NOTES.md, or if it's the
   standing one with no later a deadline. A seal is accepted exactly if its barrier stands and it has
   the right totals, and it closes no later month.
@@ -104,6 +148,13 @@ These are proved of the commands:
 - An `add`, `edit` or `delete` does what it says to the transaction's copy of the record. An edit sets
   the fields that it names and keeps the others. Reading the statement from its line, and finding the
   record in the books, are only tested.
+- An import changes records just as the rules above say, going by the books as they are when it's saved,
+  and saves no clash without `--prefer`. Without `--prefer file`, it brings back no deleted record, and
+  changes a record's field only if that equals the remembered row's.
+- An import saves at most one commit. If it succeeds, every row is remembered, and an import whose rows
+  are all remembered has no clash and nothing to commit. A dry run, or a file in which a bad row was
+  found, takes no lock and saves nothing. Reading the CSV, the counts and the list of reasons are only
+  tested.
 - A month's report has a row for each category whose figures aren't all zero, and no other. Its
   subtotals add up those rows, and its net is sales less expenses. The reconciliation adds up the
   totals with adjustments and the corrected records separately, and the two agree. These proofs go as
@@ -125,6 +176,7 @@ These are only tested:
 - Holding a month, waiting at a barrier and resuming a close, by examples and against a plain model.
   The model has sales and expenses, edits to every field, skipped months and a year's end, and is
   compared with every report and listing.
+- An import's wait at a barrier, and imports between corrections and closes against the same model.
 - Surviving kills, power cuts and failing disks, an older `head`, and commands that overlap, on a
   simulated machine. Kills are also tried on real processes.
 - Reporting on a closed month and finishing a close after the clock is set back.
