@@ -1,9 +1,10 @@
 # Notes
 
 ## Open questions about the spec
-- Is a correction still protected once the till has agreed with it? For now it isn't, as the import's
-  rule for fields implies. If the bookkeeper corrects 60 to 65, one export says 65 and the next says 70,
-  the record becomes 70 with no clash.
+- Should there be a way to force an undo over later work? The ticket lets any transaction be named, but
+  putting a record back exactly could wipe out a later edit that whoever undoes hasn't seen, against
+  rule 6. For now such an undo is refused whole, whoever made the later edit. Undo the later transaction
+  first, or put that record back by hand.
 
 ## Rules that must always hold
 1. A closed month's reported totals never change by a cent.
@@ -14,7 +15,7 @@
    counts against the grace period.
 5. A transaction that was reported as committed is never lost, and none is ever half saved, whatever
    crashes. The same goes for a close, which can always be finished.
-6. Nobody's edit is silently overwritten by someone who hadn't seen it.
+6. Nobody's edit is silently overwritten by someone who hadn't seen it. That goes for an undo too.
 7. Damaged books are refused, and never reported as if they were whole.
 8. No close ever starts on a month that hasn't begun, and a refused close leaves the books as they were.
 9. Whatever the clock says later, a closed month stays closed with the same totals, and a close that
@@ -23,6 +24,10 @@
     record. A correction is a field that differs from the remembered row, or any field if there's none.
 11. Repeating the last successful import changes nothing, whatever was edited or closed in between.
 12. An import's records and remembered rows are saved together or not at all, whatever crashes.
+13. Once the till has agreed with a correction, its next revision of that field applies without a clash.
+14. After an undo succeeds, every record that the named transaction changed is exactly as it was before
+    that transaction. No other record changes, and nor does any remembered row.
+15. An undo is saved whole or not at all, and the transaction that it takes back stays in the history.
 
 ## Other rules
 - A transaction touches a month from its first `add`, `edit` or `delete` of a record that's dated in
@@ -71,3 +76,12 @@
   a line of commas is a row.
 - A bad row is listed once, by the line that it starts on, with its first fault. Of rows that share an
   id, all but the first are bad. The good rows' clashes are listed after the bad rows.
+- An undo judges later work by the records' contents. A later edit doesn't stop it if that was taken
+  back, or only restored some of the old values, since nothing is then lost.
+- A record that a transaction left as it found it doesn't count as changed, so its undo ignores that
+  record. Undoing an import that changed only remembered rows has nothing to commit.
+- An undo is worked out when its turn to write comes, and touches only the months of the records that it
+  has to change. If a barrier holds it back, it's worked out afresh after the seal, so it never exits with
+  code 4. An edit made while it waited may then stop it, and a close that it finished stays finished.
+- An undo's NUMBER is any count of digits, with an optional sign. So `0` and `-1` are numbers that no
+  transaction has, while `#2` and `2.0` are wrong command lines.
