@@ -915,6 +915,19 @@ test "overlapping exports are imported without undoing the bookkeeper's work" wi
   })
 }
 
+test "once the till has agreed with a correction, its next revision applies" with scenarios {
+  with_books(() => {
+    expect import_rows("e1,2027-01-31,expense,rent,60,").exit_code == 0
+    expect transact("edit e1 amount=65") == printed("committed #3")
+    expect import_rows("e1,2027-01-31,expense,rent,70,").exit_code == 1
+    expect import_rows("e1,2027-01-31,expense,rent,65,")
+      == printed("0 added, 0 updated, 1 unchanged\ncommitted #4")
+    expect import_rows("e1,2027-01-31,expense,rent,70,")
+      == printed("0 added, 1 updated, 0 unchanged\ncommitted #5")
+    expect lines_from("records").has("e1 2027-01-31 expense rent 70.00")
+  })
+}
+
 test "a refused import lists every reason, and saves nothing" with scenarios {
   with_books(() => {
     expect transact("delete s2") == printed("committed #2")
