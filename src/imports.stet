@@ -9,7 +9,7 @@ pub type Side = books | file
 
 pub type FieldName = date | kind | category | amount | memo
 
-fn field(record: Record, name: FieldName) -> Field {
+pub fn field(record: Record, name: FieldName) -> Field {
   match name {
     :date => :date(record.date)
     :kind => :kind(record.account.kind)
