@@ -195,26 +195,39 @@ pub fn Store.import_rows(edit self, rows: Rows, prefer: Side?, author: Name) -> 
       }
   }
 
-  var hold: Hold? = none  // This outlasts a wait for one close, so that the next one waits for it.
+  var hold: Hold? = none
   loop {
     turn = @take_turn()
     at = Clock.now()
     Plan { changes, imported } = take imports.work_out(@books, rows, prefer)
     if imported.is_empty() { return none }
-    if changes.filter_map((_, change) => change.earliest_month()).min() is some(month) {
-      @extend_hold(edit hold, month, turn)
-    }
-
-    commit = Commit { author, at, held: hold?.month, changes, imported }
-    if @books.barrier is some(barrier) and barrier.holds_back(commit) {
-      _ = take turn
-      @finish_close(barrier.month, _ => {})
-      continue
-    }
-
-    @record(:commit(commit), turn)
-    return @books.entries.size
+    commit = Commit { author, at, held: none, changes, imported }
+    if @try_to_commit(commit, edit hold, take turn) { return @books.entries.size }
   }
+}
+
+// Holds the months of a commit that was worked out in this turn, and saves it. If a barrier holds
+// it back, this waits for the seal and returns false, and the commit has to be worked out afresh.
+// The hold outlasts that wait, so that the next close waits for the commit.
+fn Store.try_to_commit(
+  edit self,
+  take commit: Commit,
+  edit hold: Hold?,
+  take turn: io.Lock,
+) -> Bool {
+  if commit.changes.filter_map((_, change) => change.earliest_month()).min() is some(month) {
+    @extend_hold(edit hold, month, turn)
+  }
+
+  commit.held = hold?.month
+  if @books.barrier is some(barrier) and barrier.holds_back(commit) {
+    _ = take turn
+    @finish_close(barrier.month, _ => {})
+    return false
+  }
+
+  @record(:commit(commit), turn)
+  true
 }
 
 // Sets the month's barrier, unless it's already closed. If the barrier is there from an interrupted
