@@ -16,6 +16,7 @@ import ./script { Mistake }
 import ./session { Misstep, Session }
 import ./store { Grace, Store }
 import ./turns
+import ./undos { Obstacle }
 
 // Every write to the books goes through `Store.record`, which checks it.
 claim never uses journal.Journal.append except [Store.record]
@@ -48,12 +49,21 @@ type Command =
   | init  // start new books
   | run(script: cli.File?, RunOptions)  // run a script's transactions, or standard input's
   | import_file(file: cli.File, ImportOptions)  // import the till's CSV export
+  | undo(number: WholeNumber, RunOptions)  // take back a transaction
   | close(month: YearMonth, CloseOptions)  // close a month, or resume an interrupted close
   | report(month: YearMonth?)  // show totals, as closed and as corrected
   | records(month: YearMonth?)  // list the records, as corrected
   | snapshot(month: YearMonth)  // list a closed month's records, as closed
   | adjustments(month: YearMonth?)  // list the adjustments booked in a month, or made to it
   | history(id: Name)  // list every change to a record
+
+// It's kept as text, since one that's too large for an Int is still a number.
+type WholeNumber = Text where is_whole_number(it), "must be a whole number"
+
+fn is_whole_number(text: Str) -> Bool {
+  _ = text.parse_int() catch e { return e is not :malformed }
+  true
+}
 
 data RunOptions {
   author: Name = "unnamed",  // who is making these changes
@@ -184,6 +194,22 @@ fn refuse_import(export: Export, clashes: [Clash]) -> Stop {
   Stop { failure: :refused, message: "nothing was imported{advice}" }
 }
 
+fn undo(folder: Path, given: WholeNumber, author: Name) {
+  var opened = Store.open(folder)
+  unknown = Stop { failure: :refused, message: "there's no transaction #{given}" }
+  committed = opened.undo(given.to_int() else fail unknown, author) catch Obstacle(obstacle) {
+    :later_work(ids) = obstacle else fail unknown
+    io.print_error(undos.last_changes(opened.books, ids).join("\n"))
+    fail Stop {
+      failure: :refused,
+      message: "nothing was undone, since later changes would be lost",
+    }
+  }
+
+  number = committed else return print("nothing to commit\n")
+  print("{session.commit_reply(opened.books.entries[number - 1])}\n")
+}
+
 fn close(folder: Path, month: YearMonth, grace: Grace?) {
   var opened = Store.open(folder), has_told = false
   opened.begin_close(month, grace)
@@ -214,6 +240,7 @@ fn run(folder: Path, command: Command) {
     :init => store.create(folder)
     :run(script, options) => run_script(folder, script?.path(), options.author)
     :import_file(file, options) => import_file(folder, file.path(), options)
+    :undo(number, options) => undo(folder, number, options.author)
     :close(month, options) => close(folder, month, options.grace)
     :report(some(month)) => print(report.one_month(Store.open(folder).books, month))
     :report(none) => print(report.all_months(Store.open(folder).books))

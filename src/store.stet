@@ -11,6 +11,7 @@ import ./imports { Plan, Side }
 import ./journal { Journal, Trouble }
 import ./records { Changes, Name, Rows }
 import ./turns
+import ./undos
 
 pub const default_grace = 30s
 const poll_interval = 50ms
@@ -202,6 +203,20 @@ pub fn Store.import_rows(edit self, rows: Rows, prefer: Side?, author: Name) -> 
     Plan { changes, imported } = take imports.work_out(@books, rows, prefer)
     if imported.is_empty() { return none }
     commit = Commit { author, at, held: none, changes, imported }
+    if @try_to_commit(commit, edit hold, take turn) { return @books.entries.size }
+  }
+}
+
+// Takes a transaction back by a new one. Returns its number, or none if nothing would change. Like
+// an import, it's worked out in the turn that saves it.
+pub fn Store.undo(edit self, number: Int, author: Name) -> Int? {
+  var hold: Hold? = none
+  loop {
+    turn = @take_turn()
+    at = Clock.now()
+    changes = undos.work_out(@books, number)
+    if changes.is_empty() { return none }
+    commit = Commit { author, at, held: none, changes }
     if @try_to_commit(commit, edit hold, take turn) { return @books.entries.size }
   }
 }
