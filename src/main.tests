@@ -634,7 +634,14 @@ test "whichever call the disk fails, a command that stops has exit code 3" with 
   with_books(() => {
     write_file("script", correction)
     write_export("till.csv", first_export)
-    command = each("b run script", "b import till.csv", "b close 2027-01", "b report", "new init")
+    command = each(
+      "b run script",
+      "b import till.csv",
+      "b undo 1",
+      "b close 2027-01",
+      "b report",
+      "new init",
+    )
     reply = simulate(only: [:error], () => run_command(command))
     expect reply.exit_code == if reply.stderr.contains("monthend: ") { 3 } else { 0 }
   })
@@ -1292,5 +1299,118 @@ test "mistaken undos" with scenarios {
     expect run_command("typo undo 1")
       == stopped(2, "there are no books in that folder (init starts them)")
     expect saved_files() == before
+  })
+}
+
+// Runs a scene on books whose transaction #2 changed i1 in January, and i2 and i3 in February.
+fn with_a_mistake(scene: fn()) {
+  scenarios.run(main, autostart: false, () => {
+    expect run_command("b init") == CommandResult {}
+    expect import_rows("{first_export}\ns1,2027-01-05,sale,bread,100,").exit_code == 0
+    expect transact("edit i1 amount=10\ndelete i2\nadd i3 2027-02-11 sale web 3")
+      == printed("committed #2")
+    scene()
+  })
+}
+
+const before_the_mistake: List<Text> = [
+  "i1 2027-01-10 sale web 1.00",
+  "i2 2027-02-10 sale web 2.00",
+]
+
+fn web_sales() -> List<Text> { lines_from("records").filter(line => line.contains(" web ")) }
+
+test "a close holds back only an undo that changes its month's records" with scenarios {
+  with_a_mistake(() => {
+    expect transact("add f1 2027-02-01 sale tea 1") == printed("committed #3")
+    early = start_writer("edit s1 amount=110")
+    closer = start_close("1m")
+    expect run_command("b undo 3") == printed("committed #4")
+
+    undoer = start_command("b undo 2")
+    expect undoer.wait_for_exit(5s) is none and closer.exit_code() is none
+    expect finish_writer(early) == printed("committed #5")
+    expect closer.wait_for_exit(1s) == 0 and closer.stdout() == closed
+    expect outcome(undoer) == adjusted(6)
+    expect web_sales() == before_the_mistake
+    expect lines_from("snapshot 2027-01").has("i1 2027-01-10 sale web 10.00")
+  })
+}
+
+test "an undo that waited for a close is worked out afresh" with scenarios {
+  with_a_mistake(() => {
+    expect transact("delete i3") == printed("committed #3")
+    early = start_writer("edit s1 amount=110")
+    start_close("1m").signal(:kill)
+    undoer = start_command("b undo 2")
+    expect undoer.wait_for_exit(1s) is none
+
+    // i3 was back already when the undo began.
+    (meanwhile, reply) = each(
+      ("add i3 2027-02-11 sale web 3", adjusted(5)),
+      ("add i3 2027-02-11 sale web 4", overtaken("record i3 was last changed in #4, by unnamed")),
+      ("edit i1 memo=checked", overtaken("record i1 was last changed in #4, by unnamed")),
+      ("edit i1 amount=1", printed("committed #5")),
+      ("edit i1 amount=1\nadd i2 2027-02-10 sale web 2", printed("nothing to commit")),
+    )
+    early.type_text("{meanwhile}\n")
+    expect finish_writer(early) == printed("committed #4")
+    expect outcome(undoer) == reply
+    expect (web_sales() == before_the_mistake) == (reply.exit_code == 0)
+    expect run_command("b report 2027-01").stdout.starts_with("2027-01: closed\n")
+  })
+}
+
+test "the next close waits for an undo whose adjustments it would book" with scenarios {
+  with_a_mistake(() => {
+    early = start_writer("edit s1 amount=110")
+    closer = start_close("1m")
+    undoer = start_command("b undo 2")
+    wait(1s)
+    simulate(only: [], () => {
+      early.signal(:kill)
+      expect run_command("b close 2027-01").stdout == closed
+      expect run_command("b close 2027-02").stdout == "2027-02 is closed\n"
+      expect outcome(undoer) == adjusted(3)
+      expect outcome(closer).stdout == closed
+    })
+  })
+}
+
+test "a script that hadn't seen an undo is refused" with scenarios {
+  with_a_mistake(() => {
+    slow = start_writer("edit i1 category=shop")
+    expect run_command("b undo 2") == printed("committed #3")
+    expect finish_writer(slow) == stopped(4, "line 3: someone else changed record i1 first")
+  })
+}
+
+const undo_reads: List<Text> = ["b report", "b records", "b history i2"]
+
+test "whatever fails, an undo is saved whole or not at all" with scenarios {
+  set_time_limit(120s)
+  with_a_mistake(() => {
+    if each(true, false) { expect run_command("b close 2027-01").stdout == closed }
+    check_all_or_nothing("b undo 2", reads: undo_reads, ignored_files: ["b/journal", "b/head"])
+  })
+}
+
+test "an undo and another command at once act as if one ran after the other" with scenarios {
+  set_time_limit(120s)
+  with_a_mistake(() => {
+    write_export("other.csv", "i1,2027-01-10,sale,shop,1,")
+    (other, input) = each(
+      ("b undo 2", ""),
+      ("b run", "begin\nedit i1 memo=checked\ncommit"),
+      ("b import other.csv", ""),
+      ("b close 2027-01", ""),
+    )
+    check_concurrent(
+      "b undo 2",
+      other,
+      reads: undo_reads,
+      busy: ["someone else changed record"],
+      second_input: input,
+    )
   })
 }
