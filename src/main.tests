@@ -1414,3 +1414,61 @@ test "an undo and another command at once act as if one ran after the other" wit
     )
   })
 }
+
+// How far before the next transaction's number an undo reaches. Some reach past either end.
+type Reach = Int where 0 <= it <= 6
+
+// An import, two scripts and perhaps a close are followed by some undos.
+data Day {
+  edits: [Edit; 2],
+  handwork: Handwork,
+  revision: Revision,
+  prefer: Prefer,
+  closes_a_month: Bool,
+  undos: [Reach; 3],
+}
+
+fn expect_undo(edit books: Model, number: Int) {
+  before = saved_files()
+  real = run_command("b undo {number}")
+  if books.undo(number) is some(reply) {
+    expect real == printed(reply)
+  } else {
+    expect real.exit_code == 1 and real.stdout == "" and real.stderr != ""
+  }
+
+  expect real.stdout.starts_with("committed") or saved_files() == before
+  expect lines_from("records") == model.listing(books.items, none)
+}
+
+test "undos between scripts, imports and closes match a plain model" (
+  first_rows: [Item; 4],
+  days: [Day; 3],
+) with scenarios {
+  set_time_limit(120s)
+  scenarios.run(main, autostart: false, () => {
+    expect run_command("b init") == CommandResult {}
+    set_clock(start_of(month_name(present)))
+    var books = Model {}, sealed = List<Int>()
+    var till = Map.of(Id.all, id => (id, first_rows[Int(id)]))
+    for day in days {
+      till[day.revision.id].copy_field(day.revision.field, day.revision.source)
+      expect_import(edit books, till, day.prefer)
+      work = books.plan(day.edits)
+      expect books.commit(work) and transact(work.script).exit_code == 0
+      do_handwork(edit books, till, day.handwork)
+      if day.closes_a_month {
+        month = books.next_open()
+        expect run_command("b close {month_name(month)}").exit_code == 0
+        books.close_through(month)
+        sealed.push(month)
+      }
+
+      for reach in day.undos {
+        expect_undo(edit books, books.before_commit.size + 1 - reach)
+      }
+    }
+
+    expect_listings(books, sealed)
+  })
+}

@@ -54,13 +54,14 @@ pub data Edit { id: Id, item: Item? }
 pub type Items = Map<Id, Item>
 
 // A line of `history`.
-pub data Note { id: Id, month: Int, booked_in: Int, text: Text }
+pub data Note { number: Int, id: Id, month: Int, booked_in: Int, text: Text }
 
-// `at_close` has all the records as they were when each month was closed.
+// `at_close` has all the records as they were when each month was closed, and `before_commit` as
+// they were just before each transaction.
 pub data Model {
   items: Items = Map(),
   at_close: List<Items> = [],
-  commits: Int = 0,
+  before_commit: List<Items> = [],
   notes: List<Note> = [],
   remembered: Items = Map(),
 }
@@ -105,7 +106,7 @@ fn statement(id: Id, current: Item?, wanted: Item?) -> Text {
 // Returns false if someone else got there first.
 pub fn Model.commit(edit self, work: Work) -> Bool {
   if work.seen.any((id, seen) => @items.get(id) != seen) { return false }
-  if not work.wanted.is_empty() { @commits += 1 }
+  if not work.wanted.is_empty() { @before_commit.push(@items) }
   for id, wanted in work.wanted {
     if @items.get(id) == wanted { continue }
     if @items.swap_remove(id) is some(item) { @note(id, item, "reversal", -Int(item.cents)) }
@@ -145,15 +146,19 @@ pub fn Model.import_rows(edit self, rows: Items, prefer: Prefer) -> Answer {
     return :accepted(counts, "nothing to commit")
   }
 
-  earlier_notes = @notes.size
-  if work.wanted.is_empty() { @commits += 1 } else { _ = @commit(work) }
   for id, row in rows { @remembered[id] = row }
-  var reply = "committed #{@commits}"
+  :accepted(counts, @commit_with_reply(work))
+}
+
+fn Model.commit_with_reply(edit self, work: Work) -> Text {
+  earlier_notes = @notes.size
+  if work.wanted.is_empty() { @before_commit.push(@items) } else { _ = @commit(work) }
+  var reply = "committed #{@before_commit.size}"
   if @notes[earlier_notes..].any(it => it.month != it.booked_in) {
     reply.add(", with adjustments in {month_name(@next_open())}")
   }
 
-  :accepted(counts, reply)
+  reply
 }
 
 fn Model.reconcile(self, id: Id, row: Item, prefer: Prefer, clash: fn(Str)) -> Item? {
@@ -177,13 +182,36 @@ fn Model.reconcile(self, id: Id, row: Item, prefer: Prefer, clash: fn(Str)) -> I
   item
 }
 
+// Returns an undo's reply, or none if it's refused. It goes by whole copies of the records, and
+// takes them in the order that the transaction's history lists them.
+pub fn Model.undo(edit self, number: Int) -> Text? {
+  before = copy try @before_commit.get(number - 1)
+  after = copy (@before_commit.get(number) else @items)
+  var work = Work {}
+  for id in @notes.filter(it => it.number == number).map(it => it.id) {
+    (was, left, now) = (before.get(id), after.get(id), @items.get(id))
+    if was == now { continue }
+    for field in 0..5 {
+      (old_value, left_value, value) = (cell(was, field), cell(left, field), cell(now, field))
+      is_later_work = value != left_value
+      if is_later_work and value != old_value { return none }
+    }
+
+    work.wanted[id] = was
+  }
+
+  if work.wanted.is_empty() { "nothing to commit" } else { @commit_with_reply(work) }
+}
+
+fn cell(item: Item?, field: Int) -> Text? { item.map(it => it.fields()[field]) }
+
 fn Model.note(edit self, id: Id, item: Item, what: Str, cents: Int) {
   booked_in = max(item.month, @next_open())
   title = if booked_in == item.month { "{what}" } else { "adjusting {what}" }
   var fields = item.fields()
   fields[3] = money(cents)
-  text = "{@commits} {month_name(booked_in)} {title} {id.name} {fields.join(" ")}"
-  @notes.push(Note { id, month: item.month, booked_in, text })
+  text = "{@before_commit.size} {month_name(booked_in)} {title} {id.name} {fields.join(" ")}"
+  @notes.push(Note { number: @before_commit.size, id, month: item.month, booked_in, text })
 }
 
 pub fn Model.next_open(self) -> Int { @at_close.size + 1 }
