@@ -209,6 +209,17 @@ pub fn Books.apply(edit self, take event: Event) {
     }
   }
 
+  // The history only grows. A commit's entry has its changes, with the records as they were before.
+  claim if succeeds and old event is :commit(commit) {
+    @entries.size == old @entries.size + 1
+      and identical(@entries[old @entries.size].commit, commit)
+      and every id, change in commit.changes { change.before == (old @ledger.records).get(id) }
+  } else {
+    @entries.size == old @entries.size
+  }
+
+  claim every at, entry in old @entries { identical(@entries[at], entry) }
+
   // A commit's rows are remembered along with its changes, and nothing else changes or forgets one.
   claim every id: Name {
     @remembered.get(id)

@@ -46,7 +46,7 @@ Clash is Shown {
 // There were clashes, and neither side was preferred.
 pub data Unsettled { clashes: List<Clash> }
 
-spec fn agree(one: Record, other: Record, name: FieldName) -> Bool {
+pub spec fn agree(one: Record, other: Record, name: FieldName) -> Bool {
   match name {
     :date => one.date == other.date
     :kind => one.account.kind == other.account.kind

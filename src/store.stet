@@ -210,6 +210,38 @@ pub fn Store.import_rows(edit self, rows: Rows, prefer: Side?, author: Name) -> 
 // Takes a transaction back by a new one. Returns its number, or none if nothing would change. Like
 // an import, it's worked out in the turn that saves it.
 pub fn Store.undo(edit self, number: Int, author: Name) -> Int? {
+  // What's saved is right for the books as they are at that moment, whatever happened in a wait.
+  claim before Store.record(opened, event, _) {
+    match event {
+      :commit(commit) => undos.is_undo(opened.books, number, commit.changes)
+        and undos.spares_later_work(opened.books, number, commit.changes)
+        and not commit.changes.is_empty()
+        and commit.imported.is_empty()
+        and commit.author == author
+      :barrier(_) => false
+      :seal(_) => true
+    }
+  }
+
+  // It's a single transaction, which leaves the records as they were. A refused one isn't saved.
+  claim before Store.record(_, _, _) {
+    every Store.record(_, earlier, _) returned _ { earlier is :seal(_) }
+  }
+
+  claim if succeeds { undos.is_taken_back(@books, number) }
+  claim if succeeds and result is not none { result == @books.entries.size }
+  claim if fails undos.Obstacle(_) {
+    every Store.record(_, event, _) returned _ { event is :seal(_) }
+  }
+
+  // As in a script, the month to hold is chosen after getting the turn.
+  claim before holds.acquire(_, month) {
+    Store.take_turn returned _
+      and after Store.take_turn(_) returned _ {
+        any Books.month_to_hold(_, _) returned held { held == month }
+      }
+  }
+
   var hold: Hold? = none
   loop {
     turn = @take_turn()
