@@ -71,6 +71,7 @@ ignored. Values are read as in `add`. The books remember the row last imported f
 - Otherwise, each field that differs from the remembered row is set in the record. It *clashes* if the
   record's value is neither the remembered one nor the new one. In a record that was never imported,
   each field that differs clashes. A deleted record clashes too.
+- So once the till has agreed with a correction, its next revision of that field applies without a clash.
 
 A bad header, a bad row or a clash refuses the whole import, and each is listed on standard error as
 `line N: reason`. `--prefer books` instead keeps each clashing field or deletion. `--prefer file` takes
@@ -78,12 +79,40 @@ the row's value, or restores the deleted record, which counts as added. Either w
 remembered, so the clash doesn't come back. An import is one transaction, and meets a close as a script
 does.
 
+## Taking back a transaction
+`undo NUMBER` puts each record that a transaction changed back as it was just before: an added record is
+deleted, a deleted one comes back, and an edited one gets its old values. The undo is one new
+transaction, which meets a close as a script does, and both stay in the history. If the records are all
+as they were already, it says `nothing to commit`.
+
+To later imports, an undo is an edit by hand, and it changes no remembered row. **So importing the same
+file again doesn't bring an undone import back, but undoing the undo does.**
+```sh
+monthend stall init
+monthend stall import till.csv  # the export above
+monthend stall undo 1 --as owner
+monthend stall import till.csv  # t1 and t2 stay deleted
+monthend stall undo 2           # they're back
+```
+```text
+2 added, 0 updated, 0 unchanged
+committed #1
+committed #2
+0 added, 0 updated, 2 unchanged
+nothing to commit
+committed #3
+```
+Any transaction may be named, however old, but **an undo that would lose a later change to one of its
+records is refused whole.** Standard error lists each such record, as in `record t1 was last changed in
+#4, by bookkeeper`. Undo the later transactions first, newest first, or put those records back by hand.
+
 ## Commands
 | `monthend BOOKS …` | |
 |-|-|
 | `init` | Starts new books in the folder BOOKS. |
 | `run [SCRIPT] [--as NAME]` | Runs a script, or standard input as it arrives. |
 | `import FILE [--as NAME] [--prefer books\|file] [--dry-run]` | Imports the till's CSV export. |
+| `undo NUMBER [--as NAME]` | Takes back the transaction with that number. |
 | `close MONTH [--grace 30s]` | Closes a month for good. If it's interrupted, run it again. |
 | `report [MONTH]` | Shows a month's totals, or every month's and their reconciliation. |
 | `records [MONTH]` | Lists the records as corrected. |
@@ -108,10 +137,10 @@ are comments.
 | `delete ID` | |
 | `pause 2s` | Waits, leaving any transaction in flight. |
 
-The exit code is 1 if a statement, an import or a close was refused, 2 for a wrong command line or a
-missing file, 3 for trouble with the disk or the output, and 4 if someone else changed a record first,
-so that the transaction can be tried again. A script stops at its first failure, and keeps its earlier
-commits.
+The exit code is 1 if a statement, an import, an undo or a close was refused, 2 for a wrong command line
+or a missing file, 3 for trouble with the disk or the output, and 4 if someone else changed a script's
+record first, so that the transaction can be tried again. A script stops at its first failure, and keeps
+its earlier commits.
 
 ## The files
 `journal` has a line of JSON for each commit, barrier and seal, and `head` has the size and checksum
@@ -136,6 +165,8 @@ These are proved of the books that each command builds from the journal, for any
   refused and changes nothing. Its adjustments go only to the next open month.
 - A commit is refused exactly if a record isn't as its writer saw it, or if it touches a closing month
   and either didn't hold that month or missed the deadline. Working out who held a month is only tested.
+- Each commit is added to the history with its records as they were just before it, and no event
+  changes or removes an earlier one.
 - A commit's rows are remembered along with its changes, and nothing else changes a remembered row. The
   books know exactly which ids have ever had a record.
 - A barrier is accepted exactly if its month may close next, by the order in NOTES.md, or if it's the
@@ -155,6 +186,12 @@ These are proved of the commands:
   are all remembered has no clash and nothing to commit. A dry run, or a file in which a bad row was
   found, takes no lock and saves nothing. Reading the CSV, the counts and the list of reasons are only
   tested.
+- If an undo succeeds, every record that the named transaction changed is as it was before it. The undo
+  saves at most one commit, which changes no other record and no remembered row. Going by the books as
+  they are when it's saved, it overwrites no field, addition or deletion unless that's as the named
+  transaction left it.
+- Working an undo out fails exactly if no transaction has that number, or later work would be lost, and
+  then no commit is saved. Reading the number, the reply and the list of reasons are only tested.
 - A month's report has a row for each category whose figures aren't all zero, and no other. Its
   subtotals add up those rows, and its net is sales less expenses. The reconciliation adds up the
   totals with adjustments and the corrected records separately, and the two agree. These proofs go as
@@ -176,7 +213,8 @@ These are only tested:
 - Holding a month, waiting at a barrier and resuming a close, by examples and against a plain model.
   The model has sales and expenses, edits to every field, skipped months and a year's end, and is
   compared with every report and listing.
-- An import's wait at a barrier, and imports between corrections and closes against the same model.
+- An import's or an undo's wait at a barrier, and both of them between corrections and closes against
+  the same model.
 - Surviving kills, power cuts and failing disks, an older `head`, and commands that overlap, on a
   simulated machine. Kills are also tried on real processes.
 - Reporting on a closed month and finishing a close after the clock is set back.
