@@ -104,7 +104,8 @@ committed #3
 ```
 Any transaction may be named, however old, but **an undo that would lose a later change to one of its
 records is refused whole.** Standard error lists each such record, as in `record t1 was last changed in
-#4, by bookkeeper`. Undo the later transactions first, newest first, or put those records back by hand.
+#4, by bookkeeper`, and `history t1` shows all of its changes. Undo the later transactions first, newest
+first, or put those records back by hand.
 
 ## Commands
 | `monthend BOOKS …` | |
