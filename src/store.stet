@@ -262,6 +262,10 @@ fn Store.try_to_commit(
   edit hold: Hold?,
   take turn: io.Lock,
 ) -> Bool {
+  claim if succeeds and not result {
+    every Store.record(_, event, _) returned _ { event is :seal(_) }
+  }
+
   if commit.changes.filter_map((_, change) => change.earliest_month()).min() is some(month) {
     @extend_hold(edit hold, month, turn)
   }
