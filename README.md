@@ -107,6 +107,9 @@ records is refused whole.** Standard error lists each such record, as in `record
 #4, by bookkeeper`, and `history t1` shows all of its changes. Undo the later transactions first, newest
 first, or put those records back by hand.
 
+An undo sees later changes only by comparing values. **If someone has since typed the same value that
+the named transaction left, the undo goes ahead and overwrites it.**
+
 ## Commands
 | `monthend BOOKS …` | |
 |-|-|
@@ -157,60 +160,88 @@ Each command replays the whole journal. With a million records, a report takes u
 about 600 MB.
 
 ## What's proved, and what's only tested
-These are proved of the books that each command builds from the journal, for any sequence of events:
+Each command builds the books from the journal's *events*: its commits, barriers and seals. Commands
+take *turns* to write. A transaction *holds* the months that it's working on, so that a close waits for
+it.
+
+The proofs stop short of input, output and the machine. **Reading a command line, a script, a CSV file
+or the journal is only tested.** So are messages and listings, with the transaction numbers in them,
+and that the files survive a crash and the locks keep commands apart.
+
+These are proved of the books, whatever the events.
+
+**Closed months**
 - A closed month never reopens, and its totals as closed never change, in any category or subtotal.
   Nor does its snapshot, which has exactly the records that were dated in it at its seal.
+- A barrier is accepted exactly if its month may close next, by the order in NOTES.md. A close that's
+  under way can't have its deadline put off.
+- A seal is accepted exactly if its month has a barrier and its totals are right. It closes no later
+  month.
+
+**Totals**
 - Across all months, each category's total with adjustments equals that of the corrected records.
   Each month's total as corrected is that of the records now dated in it.
-- A commit makes all of its changes and no others, with the same months closed throughout, or is
-  refused and changes nothing. Its adjustments go only to the next open month.
-- A commit is refused exactly if a record isn't as its writer saw it, or if it touches a closing month
-  and either didn't hold that month or missed the deadline. Working out who held a month is only tested.
-- Each commit is added to the history with its records as they were just before it, and no event
-  changes or removes an earlier one.
-- A commit's rows are remembered along with its changes, and nothing else changes a remembered row. The
-  books know exactly which ids have ever had a record.
-- A barrier is accepted exactly if its month may close next, by the order in NOTES.md, or if it's the
-  standing one with no later a deadline. A seal is accepted exactly if its barrier stands and it has
-  the right totals, and it closes no later month.
-- The entries and reversals that `adjustments` and `history` choose from add up to every category's
-  figures in every month. Which of them each command lists is only tested.
+- The entries and reversals behind `adjustments` and `history` add up to every category's figures in
+  every month.
 
-These are proved of the commands:
+**Commits**
+- A commit makes all of its changes and no others, or changes nothing. It falls entirely before or
+  entirely after a close, and its adjustments go only to the next open month.
+- A commit is accepted unless a record differs from what its writer saw, or a close holds it back. A
+  close holds it back exactly if it touches the closing month or an earlier one, and either held no such
+  month or missed the deadline. It then waits for the seal. That wait, and working out who held a
+  month, are only tested.
+- Each commit is added to the history, with its records as they were just before it. Nothing in the
+  history is ever changed or removed.
+- An import's rows are remembered along with its changes, and nothing else changes a remembered row.
+  The books know exactly which ids have ever had a record.
+
+These are proved of the commands.
+
+**Scripts**
 - An `add`, `edit` or `delete` does what it says to the transaction's copy of the record. An edit sets
-  the fields that it names and keeps the others. Reading the statement from its line, and finding the
-  record in the books, are only tested.
-- An import changes records just as the rules above say, going by the books as they are when it's saved,
-  and saves no clash without `--prefer`. Without `--prefer file`, it brings back no deleted record, and
-  changes a record's field only if that equals the remembered row's.
-- An import saves at most one commit. If it succeeds, every row is remembered, and an import whose rows
-  are all remembered has no clash and nothing to commit. A dry run, or a file in which a bad row was
-  found, takes no lock and saves nothing. Reading the CSV, the counts and the list of reasons are only
-  tested.
-- If an undo succeeds, every record that the named transaction changed is as it was before it. The undo
-  saves at most one commit, which changes no other record and no remembered row. Going by the books as
-  they are when it's saved, it overwrites no field, addition or deletion unless that's as the named
-  transaction left it.
-- Working an undo out fails exactly if no transaction has that number, or later work would be lost, and
-  then no commit is saved. Reading the number, the reply and the list of reasons are only tested.
-- A month's report has a row for each category whose figures aren't all zero, and no other. Its
-  subtotals add up those rows, and its net is sales less expenses. The reconciliation adds up the
-  totals with adjustments and the corrected records separately, and the two agree. These proofs go as
-  far as the text of each cell. The headings, the order of categories, the layout and the printing are
-  only tested.
-- A close starts only if its month has begun, by the last look at the clock. A month that has begun,
-  or is closed or closing, is never refused as too early. A close that's refused at its start adds
-  nothing to the journal, and replaying an event never reads the clock.
-- A month is sealed only if the last look at its holds found none, or the clock has reached the
-  deadline, which is set at the end of the grace period: 30s by default. The books never refuse a seal
-  that's due. A transaction's hold is chosen after it gets a turn to write. That the locks show who
-  is still working, and keep other runs out, is only tested.
-- An event is saved only if the books accept it, in a form that reads back the same. Each turn to
-  write begins by looking for new events. A transaction that has changes commits only by being saved
-  with them, and gets the newest number. The journal is synced before the head is durably replaced,
-  and a new head's receipt comes after it.
+  the fields that it names and keeps the others. Finding the record in the books is only tested.
+- A transaction that has changes commits only by being saved with exactly those changes.
 
-These are only tested:
+**Imports**
+- An import changes records just as the rules above say, going by the books as they are when it's
+  saved. It saves no clash without `--prefer`.
+- Without `--prefer file`, it brings back no deleted record, and changes a field only if that still has
+  the remembered row's value.
+- An import saves at most one commit. Once it succeeds, all of its rows are remembered, so repeating it
+  straight away finds no clash and nothing to commit.
+- A dry run, or a file in which a bad row was found, holds nobody up and saves nothing.
+
+**Undos**
+- If an undo succeeds, every record that the named transaction changed is as it was before it.
+- An undo saves at most one commit, which changes no other record and no remembered row.
+- An undo overwrites a value, an addition or a deletion only if that's the same as the named transaction
+  left it, going by the books as they are when it's saved. It can't tell if someone set it again since.
+- Working an undo out fails exactly if it would have to overwrite anything else, or no transaction has
+  that number. No commit is then saved.
+
+**Reports**
+- A month's report has a row for each category whose figures aren't all zero, and no other. Its
+  subtotals add up those rows, and its net is sales less expenses.
+- The reconciliation adds up the totals with adjustments and the corrected records separately, and the
+  two agree.
+- Each of those amounts is spelled correctly. The headings, the order, the layout and which months are
+  shown are only tested.
+
+**Closes**
+- A close starts only if its month has begun, by the machine's clock. A month that has begun, or is
+  closed or closing, is never refused as too early. A close that's refused at its start saves nothing.
+- A month is sealed only if nobody was found holding it, or its grace period has ended, which is 30s by
+  default. The books never refuse a seal that's due.
+- A transaction gets a turn to write before it picks the month to hold, so as not to miss a barrier.
+
+**Saving**
+- An event is saved only if the books accept it, in a form that reads back the same. Reading events
+  back never consults the clock.
+- Each turn to write begins by looking for other commands' new events.
+- The journal is synced to disk first, then `head` is durably replaced, and its receipt comes last.
+
+The tests of what isn't proved include:
 - Holding a month, waiting at a barrier and resuming a close, by examples and against a plain model.
   The model has sales and expenses, edits to every field, skipped months and a year's end, and is
   compared with every report and listing.
@@ -220,7 +251,6 @@ These are only tested:
   simulated machine. Kills are also tried on real processes.
 - Reporting on a closed month and finishing a close after the clock is set back.
 - That a writer or a close gets its turn beside busy importers, on a slow disk.
-- Reading scripts, reading the journal back, and the text of listings and messages.
 
 Each command checks the journal's checksum, and that every sealed snapshot of totals still matches
 the transactions before it. If not, it refuses the books.
