@@ -3,8 +3,8 @@ import sim
 import tasks
 import ./model { Edit, Field, Id, Item, Items, Model, Month, Prefer, Work, month_name }
 import server/scenarios {
-  CommandResult, HostProcess, check_all_or_nothing, check_concurrent, move_clock, power_loss,
-  run_command, read_file, set_disk_fault, start_command, wait, write_file,
+  CommandResult, HostProcess, check_all_or_nothing, check_concurrent, main_host, move_clock,
+  power_loss, run_command, read_file, set_disk_fault, start_command, wait, write_file,
 }
 
 const opening = """
@@ -229,6 +229,35 @@ test "a writer or a close gets its turns, however busy the importers are" (
     // Two runs alternate. Among more, chance decides who's next.
     overtaken_by = importers.sum(importer => importer.stdout().lines().size) - imported
     expect overtaken_by <= if count == 1 { 3 } else { 40 }
+  })
+}
+
+// Runs a scene while the turn to write is taken, as it is by a large import.
+fn while_busy<T: Owned>(scene: fn() -> T) -> T {
+  main_host().run_function(() => {
+    _turn = io.lock("b/")
+    scene()
+  })
+}
+
+// Sends a whole transaction, without waiting for the reply.
+fn send(changes: Str) -> HostProcess {
+  start_command("b run", piped_input: "begin\n{changes}\ncommit\n")
+}
+
+test "a close doesn't overtake three sales that were waiting before it" with scenarios {
+  with_books(() => {
+    (sellers, closer) = while_busy(() => {
+      sellers = ["a", "b", "c"].map(id => send("add {id} 2027-01-30 sale web 100"))
+      wait(500ms)
+      closer = start_command("b close 2027-01 --grace 1h")
+      wait(Duration.from_ms(each(300, 700, 1100, 1500, 1900)))
+      (sellers, closer)
+    })
+
+    expect outcome(closer).stdout == closed
+    expect sellers.all(seller => outcome(seller).exit_code == 0)
+    expect column(run_command("b report 2027-01").stdout, :booked).get("web") == "300.00"
   })
 }
 
