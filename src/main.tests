@@ -261,6 +261,69 @@ test "a close doesn't overtake three sales that were waiting before it" with sce
   })
 }
 
+// The ways in which a transaction can come to change January.
+type Route = script | later_month_first | pause_between_months | import_file | undo
+
+data Arrival { route: Route, gap: Milliseconds }
+
+// Starts a transaction that adds the sale `id` to January, or undoes the deletion `number`.
+fn start_sale(route: Route, id: Str, number: Int) -> HostProcess {
+  (january, february) = ("add {id} 2027-01-30 sale web 1", "add f-{id} 2027-02-01 sale web 1")
+  match route {
+    :script => send(january)
+    :later_month_first => send("{february}\n{january}")
+    :pause_between_months => send("{february}\npause 3s\n{january}")
+    :import_file => {
+      write_export("{id}.csv", "{id},2027-01-30,sale,web,1,")
+      start_command("b import {id}.csv")
+    }
+    :undo => start_command("b undo {number}")
+  }
+}
+
+// Returns the number of a transaction whose undo would add the sale `id`, if the route needs one.
+fn prepare_sale(route: Route, id: Str) -> Int {
+  if route != :undo { return 0 }
+  expect transact("add {id} 2027-01-30 sale web 1").exit_code == 0
+  reply = transact("delete {id}").stdout
+  reply.trim().trim_prefix("committed #").to_int() else panic("the deletion was committed")
+}
+
+test "a month has all that was waiting before its close started, and nothing from after its barrier" (
+  early: [Arrival; 4],
+  late: Route,
+  has_importer: Bool,
+  sync_time: Milliseconds,
+  still_busy_for: Milliseconds,
+  ends_at_once: Bool,
+) with scenarios {
+  set_time_limit(120s)
+  with_books(() => {
+    numbers = List.filled_by(early.size, at => prepare_sale(early[at].route, "w{at}"))
+    late_number = prepare_sale(late, "late")
+    slow_the_disk(Duration.from_ms(sync_time))
+    (writers, closer) = while_busy(() => {
+      if has_importer { _ = start_importer("web") }
+      writers = List.filled_by(early.size, at => {
+        wait(Duration.from_ms(early[at].gap))
+        start_sale(early[at].route, "w{at}", numbers[at])
+      })
+
+      wait(1s)  // They've all opened the books by then.
+      closer = start_command("b close 2027-01 --grace 1h")
+      if not ends_at_once { wait(Duration.from_ms(5 * still_busy_for)) }
+      (writers, closer)
+    })
+
+    while read_file("b/journal") is some(saved) and not saved.contains("barrier") { wait(50ms) }
+    expect outcome(start_sale(late, "late", late_number)).stdout.contains("with adjustments")
+    expect outcome(closer).stdout == closed
+    expect writers.all(writer => outcome(writer).exit_code == 0)
+    expect lines_from("snapshot 2027-01").map(line => line[..2]).sorted()
+      == ["e1", "s1", "s2", "w0", "w1", "w2", "w3"]
+  })
+}
+
 test "the grace period is 30 seconds unless it's set" with scenarios {
   with_books(() => {
     slow = start_writer("edit s1 amount=110")
