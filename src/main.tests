@@ -324,6 +324,29 @@ test "a month has all that was waiting before its close started, and nothing fro
   })
 }
 
+// Returns how long it takes to commit this many of March's sales, one at a time.
+fn time_sales(name: Str, count: Size) -> Duration {
+  sales = List.filled_by(count, n => "begin\nadd {name}{n} 2027-03-10 sale web 1\ncommit\n")
+  began = Clock.monotonic()
+  expect run_command("b run", input: sales.join("")).exit_code == 0
+  Clock.monotonic() - began
+}
+
+test "a script that's suspended while it waits doesn't make another crawl" with scenarios {
+  with_books(() => {
+    suspended = while_busy(() => {
+      writer = send("add z 2027-01-30 sale web 1")
+      wait(500ms)
+      writer.signal(:stop)
+      writer
+    })
+
+    expect time_sales("m", 5) < 4s
+    suspended.signal(:cont)
+    expect outcome(suspended) == printed("committed #7")
+  })
+}
+
 test "the grace period is 30 seconds unless it's set" with scenarios {
   with_books(() => {
     slow = start_writer("edit s1 amount=110")
