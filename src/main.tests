@@ -347,6 +347,47 @@ test "a script that's suspended while it waits doesn't make another crawl" with 
   })
 }
 
+// With no route, it's a close.
+data Waiter { route: Route?, gap: Milliseconds, is_suspended: Bool }
+
+test "a command that's suspended while it waits costs a few seconds in all, and can be resumed" (
+  waiters: [Waiter; 3],
+  closes_first: Bool,
+  sync_time: Milliseconds,
+) with scenarios {
+  set_time_limit(120s)
+  with_books(() => {
+    numbers = List.filled_by(3, at => prepare_sale(waiters[at].route else :script, "w{at}"))
+    slow_the_disk(1ms)
+    commands = while_busy(() => List.filled_by(3, at => {
+      command = if waiters[at].route is some(route) {
+        start_sale(route, "w{at}", numbers[at])
+      } else {
+        start_command("b close 2027-01 --grace 1h")
+      }
+
+      wait(100ms + Duration.from_ms(waiters[at].gap))
+      if waiters[at].is_suspended { command.signal(:stop) }
+      command
+    }))
+
+    allowed = 1s + 3s * waiters.count(waiter => waiter.is_suspended)
+    if closes_first {
+      pause = if waiters.any(waiter => waiter.route == :pause_between_months) { 3s } else { 0s }
+      expect start_command("b close 2027-01 --grace 1h").wait_for_exit(allowed + pause) == 0
+    }
+
+    expect time_sales("m", 12) < allowed
+
+    slow_the_disk(Duration.from_ms(sync_time))
+    importer = start_importer("web")
+    wait(1s)
+    for command in commands { command.signal(:cont) }
+    expect commands.all(command => outcome(command).exit_code == 0)
+    expect importer.exit_code() is none
+  })
+}
+
 test "the grace period is 30 seconds unless it's set" with scenarios {
   with_books(() => {
     slow = start_writer("edit s1 amount=110")
