@@ -1,6 +1,10 @@
 # Notes
 
 ## Open questions about the spec
+- Should a close give up on a suspended transaction that has already touched its month? Say that a
+  script's `add` went through, and it's then suspended while its `commit` waits. By rule 4 it gets in if
+  it's resumed in time, so for now the close waits out its grace period, which is more than the few
+  seconds of rule 16. Killing the script, or closing again with a shorter `--grace`, ends the wait.
 - Should there be a way to force an undo over later work? The ticket lets any transaction be named, but
   putting a record back exactly could wipe out a later edit that whoever undoes hasn't seen, against
   rule 6. For now such an undo is refused whole, whoever made the later edit. Undo the later transaction
@@ -28,12 +32,16 @@
 14. After an undo succeeds, every record that the named transaction changed is exactly as it was before
     that transaction. No other record changes, and nor does any remembered row.
 15. An undo is saved whole or not at all, and the transaction that it takes back stays in the history.
+16. A command that's suspended while it waits for its turn costs each other command a few seconds at
+    most, however many transactions that has. The exception is a close that waits for it by rule 4.
 
 ## Other rules
 - A transaction touches a month from its first `add`, `edit` or `delete` of a record that's dated in
   it, before or after the change. `begin` alone touches nothing. Editing a closed month touches the
   next open one too, since that books the adjustment.
-- Writers take turns. Two of them alternate, and among more, chance decides who's next.
+- Writers and closes take turns, in the order that they began to wait.
+- A waiting command that leaves its turn unused for 1.5s while another waits is taken to be suspended,
+  and loses its place. When it's resumed, it goes to the back of the line.
 - A transaction that first touches a month after its barrier waits at `commit` for the seal. One that
   touches only later months never waits.
 - A transaction that outlasts the grace period commits after the close, as adjustments.

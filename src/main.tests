@@ -226,9 +226,9 @@ test "a writer or a close gets its turns, however busy the importers are" (
     reply = if is_close { run_command("b close 2027-01") } else { transact("delete s1") }
     expect reply.exit_code == 0
 
-    // Two runs alternate. Among more, chance decides who's next.
+    // Each importer may go once ahead of each of its turns.
     overtaken_by = importers.sum(importer => importer.stdout().lines().size) - imported
-    expect overtaken_by <= if count == 1 { 3 } else { 40 }
+    expect overtaken_by <= 3 * count
   })
 }
 
