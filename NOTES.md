@@ -15,8 +15,9 @@
 2. Each transaction falls entirely before or entirely after a close.
 3. Across all months, the totals with adjustments equal the totals of the corrected records exactly.
 4. Someone who was already working on a month, and commits within the grace period, gets into that
-   month. Nobody who comes later does. A commit is timed when its turn to write comes, so waiting
-   counts against the grace period.
+   month. So does a script's transaction, an import or an undo that was waiting for its turn when the
+   close was started, unless it's suspended. Nobody who comes after the barrier does. A commit is timed
+   when its turn to write comes, so waiting counts against the grace period.
 5. A transaction that was reported as committed is never lost, and none is ever half saved, whatever
    crashes. The same goes for a close, which can always be finished.
 6. Nobody's edit is silently overwritten by someone who hadn't seen it. That goes for an undo too.
@@ -42,8 +43,11 @@
 - Writers and closes take turns, in the order that they began to wait.
 - A waiting command that leaves its turn unused for 1.5s while another waits is taken to be suspended,
   and loses its place. When it's resumed, it goes to the back of the line.
-- A transaction that first touches a month after its barrier waits at `commit` for the seal. One that
-  touches only later months never waits.
+- A script's transaction that gets a turn between a close's start and its barrier counts as touching
+  that month, since its next statement might. So the close waits for it, even if it turns out to change
+  only later months.
+- Any other transaction that first touches a month after its barrier waits at `commit` for the seal. One
+  that touches only later months never waits.
 - A transaction that outlasts the grace period commits after the close, as adjustments.
 - A close doesn't wait for a writer that has died or rolled back.
 - A close waits for a command that's suspended in mid-write, as by Ctrl-Z, past any grace period, until

@@ -2,7 +2,9 @@
 // holds/MONTH, which the system releases however the transaction ends, even by a kill. So nothing
 // has to be saved or cleaned up.
 //
-// Call these only during a turn at the store, so that no hold can slip in beside a barrier.
+// Take or look for a hold only during a turn, so that none can slip in beside a barrier.
+//
+// A close announces itself in the same way, by a lock on holds/closing/MONTH.
 import io
 import time { YearMonth }
 
@@ -37,9 +39,10 @@ pub fn any_through(folder: Path, last: YearMonth) -> Bool {
     }
   }
 
-  names = io.list_names("{folder}/holds") catch io.Error { reason: :missing, .. } { return false }
+  locks: Path = "{folder}/holds"
+  names = io.list_names(locks) catch io.Error { reason: :missing, .. } { return false }
   for name in names {
-    if YearMonth.parse(name) is some(month) and month <= last and is_held(folder, month) {
+    if YearMonth.parse(name) is some(month) and month <= last and is_held(locks, month) {
       return true
     }
   }
@@ -47,13 +50,31 @@ pub fn any_through(folder: Path, last: YearMonth) -> Bool {
   false
 }
 
-fn is_held(folder: Path, month: YearMonth) -> Bool {
+// Returns none if there's no holds/, since nobody is then waiting, and there may be no books.
+pub fn announce_close(folder: Path, month: YearMonth) -> io.Lock? {
+  if not io.exists("{folder}/holds") { return none }
+  io.make_folders("{folder}/holds/closing/{month}", durable: false)
+  io.lock("{folder}/holds/closing/{month}/", shared: true)
+}
+
+// Returns the earliest of the wanted months whose close has been announced.
+pub fn first_announced(folder: Path, is_wanted: fn(YearMonth) -> Bool) -> YearMonth? {
+  closing: Path = "{folder}/holds/closing"
+  names = io.list_names(closing) catch io.Error { reason: :missing, .. } { return none }
+  for name in names {
+    if YearMonth.parse(name) is some(month) and is_wanted(month) and is_held(closing, month) {
+      return month
+    }
+  }
+
+  none
+}
+
+fn is_held(locks: Path, month: YearMonth) -> Bool {
   claim if succeeds { result == not (io.lock returned _) }
   claim before io.lock(_, _, is_shared) { not is_shared }  // A shared one would get past a hold.
 
-  _probe = io.lock("{folder}/holds/{month}/", 0s) catch io.Error { reason: :busy, .. } {
-    return true
-  }
+  _probe = io.lock("{locks}/{month}/", 0s) catch io.Error { reason: :busy, .. } { return true }
 
   false
 }

@@ -211,8 +211,7 @@ fn undo(folder: Path, given: WholeNumber, author: Name) {
 }
 
 fn close(folder: Path, month: YearMonth, grace: Grace?) {
-  var opened = Store.open(folder), has_told = false
-  opened.begin_close(month, grace)
+  var opened = Store.open_to_close(folder, month, grace), has_told = false
   opened.finish_close(month, deadline => {
     if not has_told {
       io.print_error("waiting for transactions in flight, until {deadline} at most")

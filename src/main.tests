@@ -324,6 +324,28 @@ test "a month has all that was waiting before its close started, and nothing fro
   })
 }
 
+test "a close doesn't wait for a later month's transaction that wasn't waiting when it started"
+    with scenarios {
+  with_books(() => {
+    before = start_writer("add f1 2027-02-01 sale tea 1")
+    early = start_writer("edit s1 amount=110")
+    (closer, resumed) = (start_close("1m"), start_close("1m"))
+    after = start_writer("add f2 2027-02-02 sale tea 2")
+    expect finish_writer(early) == printed("committed #2")
+    expect closer.wait_for_exit(1s) == 0 and resumed.wait_for_exit(1s) == 0
+    expect finish_writer(before) == printed("committed #3")
+    expect finish_writer(after) == printed("committed #4")
+  })
+}
+
+test "a close of a mistyped folder doesn't make it" with scenarios {
+  with_books(() => {
+    expect run_command("typo close 2027-01")
+      == stopped(2, "there are no books in that folder (init starts them)")
+    expect not main_host().run_function(() => io.exists("typo"))
+  })
+}
+
 // Returns how long it takes to commit this many of March's sales, one at a time.
 fn time_sales(name: Str, count: Size) -> Duration {
   sales = List.filled_by(count, n => "begin\nadd {name}{n} 2027-03-10 sale web 1\ncommit\n")

@@ -103,6 +103,15 @@ pub fn Store.stage(edit self, edit transaction: Transaction, id: Name, action: A
   turn = @take_turn()
   @extend_hold(edit transaction.hold, month, turn)
   transaction.touched = month
+
+  // It's ahead of any close that's on its way, whose month a later statement may touch.
+  closing = holds.first_announced(@folder, other => other < month and @has_no_close_yet(other))
+  if closing is some(earlier) { @extend_hold(edit transaction.hold, earlier, turn) }
+}
+
+fn Store.has_no_close_yet(self, month: YearMonth) -> Bool {
+  not @books.ledger.is_closed(month)
+    and (@books.barrier is not some(barrier) or barrier.month < month)
 }
 
 // Makes a transaction's hold cover a month that it touches.
@@ -281,9 +290,18 @@ fn Store.try_to_commit(
   true
 }
 
+// Opens the books and sets the month's barrier. Opening can take a while, so the close is announced
+// first, to the transactions that are already waiting.
+pub fn Store.open_to_close(folder: Path, month: YearMonth, grace: Grace?) -> Store {
+  _notice = holds.announce_close(folder, month)
+  var store = Store.open(folder)
+  store.begin_close(month, grace)
+  store
+}
+
 // Sets the month's barrier, unless it's already closed. If the barrier is there from an interrupted
 // close, its deadline stands, unless this grace period would end sooner.
-pub fn Store.begin_close(edit self, month: YearMonth, grace: Grace?) {
+fn Store.begin_close(edit self, month: YearMonth, grace: Grace?) {
   // The deadline is the end of the grace period, which README.md gives as 30s unless it's set.
   claim before Store.record(_, event, _) {
     event is :barrier(barrier)

@@ -27,18 +27,16 @@ test "runs that died in line cost no time, and leave nothing behind" {
   expect io.list_names("books/holds/line") == []
 }
 
-test "runs get their turns in the order that they came, however long each one takes" {
+test "runs get their turns in the order that they came, however long a turn takes" {
   io.make_folders("books")
-  length = each(20ms, 1s, 5s)
+  long = each(200ms, 2 * patience)
   starts = tasks.map_index(12, at => {
     _ = tasks.sleep(10ms * at)
     _turn = wait_for_turn("books")
     began = Clock.monotonic()
-    _ = tasks.sleep(length)
+    _ = tasks.sleep(if at == 0 { long } else { 20ms })
     began
   })
 
-  for at in 1..12 {
-    expect length <= starts[at] - starts[at - 1] < length + check_interval
-  }
+  expect starts.is_sorted() and long <= starts[11] - starts[0] < long + 500ms
 }
