@@ -1054,6 +1054,10 @@ fn import_rows(rows: Str, options: Str = "") -> CommandResult {
   run_command("b import till.csv {options}")
 }
 
+fn warned(text: Str, warnings: Str) -> CommandResult {
+  CommandResult { ..printed(text), stderr: "{warnings}\n" }
+}
+
 fn clashed(reasons: Str) -> CommandResult {
   advice = "monthend: nothing was imported (--prefer books or --prefer file settles clashes)"
   CommandResult { exit_code: 1, stderr: "{reasons}\n{advice}\n" }
@@ -1423,6 +1427,29 @@ test "to later imports, an undo is an edit by hand, which can be undone too" wit
       """)
     expect run_command("b undo 4") == printed("committed #5")
     expect run_command("b records") == imported
+  })
+}
+
+test "an import says which sales stay deleted, and undoing the undo brings them back"
+    with scenarios {
+  scenarios.run(main, autostart: false, () => {
+    expect run_command("b init") == CommandResult {}
+    t1 = "t1,2026-11-05,sale,bread,100,"
+    (wrong, right) = ("{t1}\nt2,2026-11-06,sale,bread,999,", "{t1}\nt2,2026-11-06,sale,bread,40,")
+    expect import_rows(wrong) == printed("2 added, 0 updated, 0 unchanged\ncommitted #1")
+    expect run_command("b undo 1") == printed("committed #2")
+
+    notice = "line 2: record t1 stays deleted"
+    expect import_rows(right, "--prefer file --dry-run")
+      == warned("1 added, 0 updated, 1 unchanged\nnothing saved", notice)
+    expect import_rows(right) == clashed("line 3: record t2 was deleted\n{notice}")
+    if each(true, false) {
+      expect import_rows(right, "--prefer file")
+        == warned("1 added, 0 updated, 1 unchanged\ncommitted #3", notice)
+    } else {
+      expect run_command("b undo 2") == printed("committed #3")
+      expect import_rows(right) == printed("0 added, 1 updated, 1 unchanged\ncommitted #4")
+    }
   })
 }
 
