@@ -1331,16 +1331,23 @@ fn expect_import(edit books: Model, rows: Items, prefer: Prefer) {
   expect saved_files() == before
   real = import_rows(text, prefer.option)
   match books.import_rows(rows, prefer) {
-    :accepted(counts, reply) => {
-      expect dry_run == printed("{counts}\nnothing saved")
-      expect real == printed("{counts}\n{reply}")
+    :accepted(counts, reply, warnings) => {
+      expect dry_run == CommandResult { stdout: "{counts}\nnothing saved\n", stderr: warnings }
+      expect real == CommandResult { stdout: "{counts}\n{reply}\n", stderr: warnings }
+
+      // Whatever the model says, each row either has a record now or was mentioned.
+      listed = lines_from("records")
+      for id, _ in rows {
+        expect listed.any(line => line.starts_with("{id.name} "))
+          != real.stderr.contains("record {id.name} ")
+      }
     }
-    :refused(clashes) => {
+    :refused(reasons) => {
       expect real == dry_run and real.exit_code == 1 and real.stdout == ""
       expect saved_files() == before
       listed = real.stderr.lines()
-      expect listed.size == clashes.size + 1
-      for at, clash in clashes { expect listed[at].starts_with(clash) }
+      expect listed.size == reasons.size + 1
+      for at, reason in reasons { expect listed[at].starts_with(reason) }
     }
   }
 }

@@ -125,29 +125,30 @@ pub table Prefer | option: Str {
   file           | "--prefer file"
 }
 
-// The two lines of an import's answer, or how each line about a clash starts.
-pub type Answer = accepted(counts: Text, reply: Text) | refused(List<Text>)
+// The two lines of an import's answer and its warnings, or how each line of its refusal starts.
+pub type Answer = accepted(counts: Text, reply: Text, warnings: Text) | refused(List<Text>)
 
 pub fn Model.import_rows(edit self, rows: Items, prefer: Prefer) -> Answer {
-  var work = Work {}, clashes = List<Text>()
+  var work = Work {}, clashes = List<Text>(), missing = List<Text>()
   for at, id in rows.keys() {
-    wanted = @reconcile(id, rows[id], prefer, what => {
-      clashes.push("line {at + 2}: record {id.name} {what}")
-    })
-
+    subject = "line {at + 2}: record {id.name}"
+    wanted = @reconcile(id, rows[id], prefer, what => clashes.push("{subject} {what}"))
+    is_listed = prefer == :neither and clashes.any(clash => clash.starts_with(subject))
+    if wanted is none and not is_listed { missing.push("{subject} stays deleted") }
     if wanted != @items.get(id) { work.wanted[id] = wanted }
   }
 
-  if prefer == :neither and not clashes.is_empty() { return :refused(clashes) }
+  if prefer == :neither and not clashes.is_empty() { return :refused(clashes + missing) }
+  warnings = missing.map(line => "{line}\n").join("")
   added = work.wanted.count((id, _) => not @items.has(id))
   updated = work.wanted.count((id, _) => @items.has(id))
   counts = "{added} added, {updated} updated, {rows.size - added - updated} unchanged"
   if rows.all((id, row) => @remembered.get(id) == row) {
-    return :accepted(counts, "nothing to commit")
+    return :accepted(counts, "nothing to commit", warnings)
   }
 
   for id, row in rows { @remembered[id] = row }
-  :accepted(counts, @commit_with_reply(work))
+  :accepted(counts, @commit_with_reply(work), warnings)
 }
 
 fn Model.commit_with_reply(edit self, work: Work) -> Text {
