@@ -35,6 +35,7 @@
 15. An undo is saved whole or not at all, and the transaction that it takes back stays in the history.
 16. A command that's suspended while it waits for its turn costs each other command a few seconds at
     most, however many transactions that has. The exception is a close that waits for it by rule 4.
+17. No import succeeds and leaves a row's record deleted without saying so.
 
 ## Other rules
 - A transaction touches a month from its first `add`, `edit` or `delete` of a record that's dated in
@@ -87,7 +88,10 @@
 - An export's column names are compared exactly, and no cell is trimmed. A line of spaces is blank, but
   a line of commas is a row.
 - A bad row is listed once, by the line that it starts on, with its first fault. Of rows that share an
-  id, all but the first are bad. The good rows' clashes are listed after the bad rows.
+  id, all but the first are bad. The good rows' clashes are listed after the bad rows, and
+  the rows that stay deleted come last. An import that's refused only for bad rows doesn't list those.
+- If standard error can't take the list of rows that stay deleted, the import stops with exit code 3,
+  though it has been saved.
 - An undo judges later work by the records' contents. A later edit doesn't stop it if that was taken
   back, or only restored some of the old values, since nothing is then lost.
 - A record that a transaction left as it found it doesn't count as changed, so its undo ignores that

@@ -4,7 +4,7 @@ import system
 import ./records { Name, Rows }
 import ./script { Mistake }
 
-// A reason to refuse an import.
+// A reason to refuse an import, or a warning about one of its rows.
 pub data Problem { line: Int, reason: Text }
 
 Problem is Shown {

@@ -218,6 +218,25 @@ pub fn work_out(books: Books, rows: Rows, prefer: Side?) -> Plan {
   plan
 }
 
+// Returns the ids that an import leaves with no record, apart from those that it refuses as
+// clashes.
+pub fn left_deleted(books: Books, rows: Rows, prefer: Side?) -> List<Name> {
+  claim every id: Name {
+    result.has(id)
+      == (rows.get(id) is some(row)
+        and is_outcome(books, id, row, prefer, none)
+        and not (prefer is none and row_clashes(books, id, row)))
+  }
+
+  var ids = List<Name>()
+  for id, row in rows {
+    if books.ledger.records.has(id) { continue }
+    if books.remembered.get(id) == row or prefer == :books and books.has_had(id) { ids.push(id) }
+  }
+
+  ids
+}
+
 // Counts an import's rows by what its changes do to their records.
 pub fn counts(rows: Rows, changes: Changes) -> Text {
   added = changes.count((_, change) => change.before is none)

@@ -99,6 +99,13 @@ fn print(text: Str) {
   }
 }
 
+// A command mustn't succeed if its warnings were lost.
+fn warn(text: Str) {
+  if not text.is_empty() and Stderr.write(text) is :failed(_) {
+    fail Stop { failure: :storage, message: "a warning was lost" }
+  }
+}
+
 // Runs some work on the store, and puts any failure into words.
 fn explained<T>(
   work: fn() -> T fails Stop | Mistake | Misstep | Misfit | Refusal | Trouble | io.Error,
@@ -145,15 +152,18 @@ fn run_script(folder: Path, script: Path?, author: Name) {
 fn import_file(folder: Path, file: Path, options: ImportOptions) {
   contents = io.reader(file).read_all() catch e { fail unreadable_input(e) }
   export = exports.parse(contents)
-  reply = run_import(Store.open(folder), export, options) catch Unsettled { clashes } {
-    fail refuse_import(export, clashes)
+  var opened = Store.open(folder)
+  reply = run_import(edit opened, export, options) catch Unsettled { clashes } {
+    fail refuse_import(export, clashes, imports.left_deleted(opened.books, export.rows, none))
   }
 
-  print(reply)
+  warn(reply.left_deleted.map(id => "{stays_deleted(export, id)}\n").join(""))
+  print(reply.text)
 }
 
-// Returns what to tell the user.
-fn run_import(take opened: Store, export: Export, options: ImportOptions) -> Text {
+data ImportReply { text: Text, left_deleted: List<Name> }
+
+fn run_import(edit opened: Store, export: Export, options: ImportOptions) -> ImportReply {
   // With no lock, it can neither wait for a close nor delay one.
   claim if options.dry_run or not export.problems.is_empty() {
     Store.record never called and io.lock never called
@@ -163,27 +173,42 @@ fn run_import(take opened: Store, export: Export, options: ImportOptions) -> Tex
     identical(given, export.rows) and prefer == options.prefer
   }
 
+  // The user is told of just the rows that have no record afterward.
+  claim if succeeds and not options.dry_run {
+    every id: Name {
+      result.left_deleted.has(id)
+        == (export.rows.has(id) and not opened.books.ledger.records.has(id))
+    }
+  }
+
   rows = export.rows
   if not export.problems.is_empty() {
     _ = imports.work_out(opened.books, rows, options.prefer)  // Any clashes are listed too.
-    fail refuse_import(export, [])
+    fail refuse_import(export, [], [])
   }
 
-  if options.dry_run {
+  text = if options.dry_run {
     plan = imports.work_out(opened.books, rows, options.prefer)
-    return "{imports.counts(rows, plan.changes)}\nnothing saved\n"
+    "{imports.counts(rows, plan.changes)}\nnothing saved\n"
+  } else if opened.import_rows(rows, options.prefer, options.author) is some(number) {
+    entry = opened.books.entries[number - 1]
+    "{imports.counts(rows, entry.commit.changes)}\n{session.commit_reply(entry)}\n"
+  } else {
+    "{imports.counts(rows, Map())}\nnothing to commit\n"
   }
 
-  number = opened.import_rows(rows, options.prefer, options.author)
-    else return "{imports.counts(rows, Map())}\nnothing to commit\n"
-  entry = opened.books.entries[number - 1]
-  "{imports.counts(rows, entry.commit.changes)}\n{session.commit_reply(entry)}\n"
+  ImportReply { text, left_deleted: imports.left_deleted(opened.books, rows, options.prefer) }
+}
+
+fn stays_deleted(export: Export, id: Name) -> Problem {
+  Problem { line: export.lines[id], reason: "record {id} stays deleted" }
 }
 
 // Lists the reasons on standard error, and returns how to stop.
-fn refuse_import(export: Export, clashes: [Clash]) -> Stop {
+fn refuse_import(export: Export, clashes: [Clash], left_deleted: [Name]) -> Stop {
   problems = export.problems
     + clashes.map(clash => Problem { line: export.lines[clash.id], reason: "{clash}" })
+    + left_deleted.map(id => stays_deleted(export, id))
   io.print_error(problems.map(problem => "{problem}").join("\n"))
   advice = if clashes.is_empty() {
     ""

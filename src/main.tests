@@ -1088,12 +1088,15 @@ test "overlapping exports are imported without undoing the bookkeeper's work" wi
       e1,2026-11-30,expense,rent,70.00,November
       s3,2026-12-01,sale,bread,20.00,
       """
+    notice = "line 3: record s2 stays deleted"
     expect import_rows(second)
-      == clashed("line 4: record e1 has amount 65.00 in the books, but 70.00 in the file")
-    expect import_rows(second, "--prefer books")
-      == printed("1 added, 2 updated, 1 unchanged\ncommitted #3, with adjustments in 2026-12")
+      == clashed("line 4: record e1 has amount 65.00 in the books, but 70.00 in the file\n{notice}")
+    expect import_rows(second, "--prefer books") == warned(
+      "1 added, 2 updated, 1 unchanged\ncommitted #3, with adjustments in 2026-12",
+      notice,
+    )
     expect import_rows(second, each("", "--prefer books", "--prefer file"))
-      == printed("0 added, 0 updated, 4 unchanged\nnothing to commit")
+      == warned("0 added, 0 updated, 4 unchanged\nnothing to commit", notice)
     expect run_command("b records") == printed("""
       id  date        kind     category  amount  memo
       s1  2026-11-05  sale     cake      105.00  stall, north
@@ -1201,7 +1204,7 @@ fn start_held_back_import() -> HostProcess {
   importer
 }
 
-type Meanwhile = same_added | other_added | added_and_deleted | row_revised
+type Meanwhile = same_added | other_added | added_and_deleted | row_revised | row_deleted
 
 test "an import that waited for a close works its rows out afresh" with scenarios {
   with_first_export(() => {
@@ -1221,6 +1224,11 @@ test "an import that waited for a close works its rows out afresh" with scenario
         expect transact("add i3 2027-02-11 sale web 3").exit_code == 0
         expect transact("delete i3").exit_code == 0
         expect outcome(importer) == clashed("line 4: record i3 was deleted")
+      }
+      :row_deleted => {
+        expect transact("delete i2").exit_code == 0
+        expect outcome(importer)
+          == warned("{revised_counts}\n{reply}", "line 3: record i2 stays deleted")
       }
       :row_revised => {
         expect import_rows("i2,2027-02-10,sale,web,9,").exit_code == 0
@@ -1405,7 +1413,10 @@ test "a wrong script and a wrong import are taken back" with scenarios {
     expect run_command("b undo 2 --as owner")
       == printed("committed #4, with adjustments in 2026-12")
     expect run_command("b undo 3") == printed("committed #5")
-    expect import_rows(rows) == printed("0 added, 0 updated, 2 unchanged\nnothing to commit")
+    expect import_rows(rows) == warned(
+      "0 added, 0 updated, 2 unchanged\nnothing to commit",
+      "line 2: record t1 stays deleted\nline 3: record t2 stays deleted",
+    )
     expect run_command("b records") == printed("""
       id  date        kind     category  amount  memo
       s1  2026-11-05  sale     bread     100.00  market stall
@@ -1426,8 +1437,10 @@ test "to later imports, an undo is an edit by hand, which can be undone too" wit
     expect run_command("b import revised.csv") == printed("{revised_counts}\ncommitted #3")
     imported = run_command("b records")
     expect run_command("b undo 3") == printed("committed #4")
-    expect run_command("b import revised.csv {each("", "--prefer file")}")
-      == printed("0 added, 0 updated, 3 unchanged\nnothing to commit")
+    expect run_command("b import revised.csv {each("", "--prefer file")}") == warned(
+      "0 added, 0 updated, 3 unchanged\nnothing to commit",
+      "line 4: record i3 stays deleted",
+    )
     expect import_rows("i1,2027-01-10,sale,web,6,\ni3,2027-02-11,sale,web,4,") == clashed("""
       line 2: record i1 has amount 1.00 in the books, but 6.00 in the file
       line 3: record i3 was deleted

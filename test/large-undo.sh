@@ -27,5 +27,7 @@ status=0
 [ "$("$PROGRAM" books undo 1)" = "committed #4, with adjustments in 2026-02" ]
 "$PROGRAM" books report | tail -n 1 | grep -qE '^net +0.00 +0.00$'
 [ "$("$PROGRAM" books undo 1)" = "nothing to commit" ]
+"$PROGRAM" books import till.csv > out 2> err
+[ "$(grep -c '^line .* stays deleted$' err)" -eq 200000 ]
 [ "$("$PROGRAM" books undo 4)" = "committed #5, with adjustments in 2026-02" ]
 "$PROGRAM" books records | cmp - first

@@ -48,3 +48,11 @@ grep -qE '^net +20.00 +0.00 +20.00 +5.00 +25.00$' report
 status=0
 "$PROGRAM" books run 0> /dev/null 2> unreadable.err || status=$?
 [ "$status" = 3 ] || { echo "a failed read gave exit code $status"; exit 1; }
+
+# An import that can't say that a record stays deleted doesn't succeed.
+printf 'id,date,kind,category,amount,memo\nt1,2027-02-05,sale,bread,1,\n' > till.csv
+"$PROGRAM" books import till.csv 2> /dev/full
+printf 'begin\ndelete t1\ncommit\n' | "$PROGRAM" books run
+status=0
+"$PROGRAM" books import till.csv 2> /dev/full || status=$?
+[ "$status" = 3 ] || { echo "a lost warning gave exit code $status"; exit 1; }
