@@ -103,6 +103,19 @@ test "a transaction that doesn't commit leaves nothing" with scenarios {
   })
 }
 
+test "a stray space in an amount is refused, and a quoted number is a memo" with scenarios {
+  with_books(() => {
+    expect transact(`add e2 2027-01-01 expense rent 1250.00 "4711"`) == printed("committed #2")
+    before = saved_files()
+    reply = transact("add e3 2027-01-02 expense rent 1 250.00")
+    expect reply.exit_code == 1 and reply.stdout == ""
+    expect reply.stderr.starts_with("monthend: line 2: ") and reply.stderr.contains("quote it")
+    expect saved_files() == before
+    expect transact("edit e2 memo=250.00") == printed("committed #3")
+    expect import_rows("t1,2027-01-05,sale,bread,1,250.00").exit_code == 0
+  })
+}
+
 test "of two edits to one record, the second to commit is refused whole" with scenarios {
   with_books(() => {
     slow = start_writer("edit s1 amount=1\ndelete s2")
