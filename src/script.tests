@@ -61,6 +61,23 @@ test "any record that's written out is read as it was" (id: Name, record: Record
   ]))
 }
 
+test "a space anywhere in an amount never gives another amount" (amount: Amount) {
+  spelled = each("{amount}", "{amount}".without_trailing_zeros())
+  (category, gap, ending) = (each("bread", "'bread'"), each(" ", "\t"), each("", " "))
+  for at in 0..=spelled.size {
+    line = "add a 2027-01-05 sale {category} {spelled[..at]}{gap}{spelled[at..]}{ending}"
+    statement = parse(line) catch Mistake(_) { continue }
+    expect statement == :change("a", :add(sale("2027-01-05", "bread", amount)))
+  }
+}
+
+test "any amount is a good memo in quotes, or in an edit" (amount: Amount) {
+  (memo, quote) = (parse_memo("{amount}"), each(`"`, "'"))
+  expect parse("add a 2027-01-05 sale bread 1 {quote}{memo}{quote}{each("", " \t")}")
+    == :change("a", :add(Record { ..sale("2027-01-05", "bread", 1.00), memo }))
+  expect parse("edit a memo={memo}") == :change("a", :amend([:memo(memo)]))
+}
+
 test "any line is read or refused" (line: List<u8>) {
   _ = parse(line) catch Mistake(_) {}
 }
