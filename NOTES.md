@@ -69,6 +69,8 @@
 - Ids and categories are compared exactly, with their case. A deleted record's id can be used again.
 - Records conflict by their contents, so one that was changed and then changed back doesn't.
 - Amounts are whole cents in one currency, and are never rounded. `1.000` is 1.00, and `1e3` is 1000.00.
+- A memo reads as an amount if `add` would take it as one, so `000` and `1e3` do, but not `250,00`. A
+  backslash doesn't count as quoting it.
 - `history` and `adjustments` give the day of a commit in UTC.
 - A script that ends inside a transaction fails, and that transaction is rolled back.
 - After a kill or exit code 3, the last transaction may have been saved without being reported.

@@ -20,6 +20,7 @@ pub table Mistake   | message: Str {
   bad_amount        | "expected an amount in whole cents, such as 12.50"
   bad_name          | "an id or a category can't be empty, or have control characters"
   bad_memo          | "a memo can't have control characters"
+  amount_as_memo    | "the memo reads as an amount (quote it if it's really a memo)"
 }
 
 // Returns none for a blank line or a comment. A comment takes a whole line, so that the # in a
@@ -35,7 +36,7 @@ pub fn parse(line: [u8]) -> Statement? {
     "begin" => :begin
     "commit" => :commit
     "rollback" => :rollback
-    "add" => parse_add(operands)
+    "add" => parse_add(operands, text)
     "edit" => parse_edit(operands)
     "delete" => parse_delete(operands)
     "pause" => parse_pause(operands)
@@ -43,11 +44,20 @@ pub fn parse(line: [u8]) -> Statement? {
   }
 }
 
-fn parse_add(operands: [Text]) -> Statement {
+fn parse_add(operands: [Text], line: Str) -> Statement {
   [id, date, kind, category, amount, ..] = operands else fail Mistake.add_usage
   if operands.size > 6 { fail Mistake.add_usage }
   record = parse_record(date, kind, category, amount, operands.get(5) else "")
+  if Amount.read(record.memo) is not none and not ends_in_quoted_word(line) {
+    fail Mistake.amount_as_memo
+  }
+
   :change(parse_name(id), :add(record))
+}
+
+// This is right only for a last word with no space in it, such as an amount.
+fn ends_in_quoted_word(line: Str) -> Bool {
+  line.words().last() is some(word) and (word.has('"') or word.has('\''))
 }
 
 pub fn parse_record(date: Str, kind: Str, category: Str, amount: Str, memo: Str) -> Record {

@@ -25,6 +25,11 @@ expect parse(
   each("add a 2027-01-05 sale bread", "add a 2027-01-05 sale bread 1 invoice #12")
 ) fails Mistake.add_usage
 
+expect parse(
+  "add a 2027-01-05 sale 'rye bread' 1 {each("250.00", "000", "-5", "1e3", `\250`)}"
+) fails Mistake.amount_as_memo
+
+expect parse("add a 2027-01-05 sale bread 1 {each("4711a", "#12", "1.005")}") is some(:change(_, _))
 expect parse(each("edit a", "edit a amount", "edit a id=b")) fails Mistake.edit_usage
 expect parse(each("delete", "delete a b")) fails Mistake.delete_usage
 expect parse(each("pause", "pause soon", "pause -1s")) fails Mistake.pause_usage
@@ -41,7 +46,7 @@ expect parse("edit a memo=\u{1b}") fails Mistake.bad_memo
 test "any record that's written out is read as it was" (id: Name, record: Record) {
   Record { date, account: Account { kind, category }, amount, memo } = record
   added: List<Text> = ["add", id, "{date}", kind.name, category, "{amount}", memo]
-  expect parse(shlex.join(added)) == :change(id, :add(record))
+  expect parse("{shlex.join(added)}''") == :change(id, :add(record))  // The memo has quotes.
 
   edited: List<Text> = [
     "edit",
