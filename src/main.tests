@@ -1158,6 +1158,30 @@ test "a refused import lists every reason, and saves nothing" with scenarios {
   })
 }
 
+test "a byte-order mark in joined exports doesn't count a sale twice" with scenarios {
+  with_books(() => {
+    (titles, t1) = ("\u{feff}id,date,kind,category,amount,memo\n", "t1,2027-01-05,sale,tea,100,\n")
+    write_file("joined.csv", "{titles}{t1}\u{feff}{t1}")
+    before = saved_files()
+    reply = run_command("b import joined.csv {each("", "--dry-run", "--prefer file")}")
+    expect reply.exit_code == 1 and reply.stdout == "" and saved_files() == before
+    expect reply.stderr.starts_with("line 3: ") and reply.stderr.contains("byte-order mark")
+
+    write_file("one.csv", "{titles}{t1}")
+    expect run_command("b import one.csv")
+      == printed("1 added, 0 updated, 0 unchanged\ncommitted #2")
+  })
+}
+
+test "a script can edit and delete a record that has a byte-order mark" with scenarios {
+  with_books(() => {
+    expect transact("add \u{feff}s1 2027-01-05 sale \u{feff}bread 100") == printed("committed #2")
+    expect transact("edit \u{feff}s1 amount=5") == printed("committed #3")
+    expect transact("delete \u{feff}s1") == printed("committed #4")
+    expect lines_from("records").map(line => line[..2]) == ["s1", "s2", "e1"]
+  })
+}
+
 test "mistaken imports, and an empty one" with scenarios {
   with_books(() => {
     expect run_command("b import x") == stopped(2, "\"x\": no such file or folder")
