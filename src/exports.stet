@@ -20,6 +20,11 @@ data Header { width: Int, id: Int, date: Int, kind: Int, category: Int, amount: 
 data BadLine { reason: Text }
 
 pub fn parse(file: [u8]) -> Export {
+  // A mark can't be seen, so it would split one sale or one category into two that look the same.
+  claim every id, row in result.rows {
+    not id.contains("\u{feff}") and not row.account.category.contains("\u{feff}")
+  }
+
   var export = Export {}, header: Header? = none, reader = csv.line_reader(',')
   reader.max_row_bytes = system.no_limit
   for line in file.split('\n') {

@@ -71,6 +71,22 @@ test "every bad row is listed, by the line that it starts on" {
   ]
 }
 
+fn ids_and_categories(export: Export) -> List<Text> {
+  export.rows.map((id, row) => "{id} {row.account.category}")
+}
+
+test "a byte-order mark anywhere in a file is refused, or changes no id or category" {
+  file = each(
+    "{titles}t1,2027-01-05,sale,tea,1,\nt2,2027-01-06,sale,tea,2,paid\n",
+    "category,memo,id,date,kind,amount,till\r\n\"tea\",,\"t1\",2027-01-05,sale,1,a\r\n",
+  )
+  for at in 0..=file.size {
+    export = parse("{file[..at]}\u{feff}{file[at..]}")
+    expect not export.problems.is_empty()
+      or ids_and_categories(export) == ids_and_categories(parse(file))
+  }
+}
+
 test "a row may be of any length" {
   expect problems("{titles}a,2027-01-05,sale,tea,1,{"x".repeat(2_000_000)}") == []
 }
