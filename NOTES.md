@@ -94,6 +94,8 @@
   the rows that stay deleted come last. An import that's refused only for bad rows doesn't list those.
 - If standard error can't take the list of rows that stay deleted, the import stops with exit code 3,
   though it has been saved.
+- A byte-order mark is allowed in an export's memos and ignored columns, and in a script's ids and
+  categories.
 - An undo judges later work by the records' contents. A later edit doesn't stop it if that was taken
   back, or only restored some of the old values, since nothing is then lost.
 - A record that a transaction left as it found it doesn't count as changed, so its undo ignores that

@@ -19,6 +19,8 @@ data Header { width: Int, id: Int, date: Int, kind: Int, category: Int, amount: 
 
 data BadLine { reason: Text }
 
+const byte_order_mark = "\u{feff}"
+
 pub fn parse(file: [u8]) -> Export {
   // A mark can't be seen, so it would split one sale or one category into two that look the same.
   claim every id, row in result.rows {
@@ -60,6 +62,10 @@ fn ends_row(edit reader: csv.LineReader, line: [u8]) -> Bool {
   match reader.add_line(line.strip_suffix("\r") else line) {
     :row => line.has('"') or not (reader.row is [cell] and cell.is_blank())
     :need_input => false
+    // A mark before an opening quote spoils the cell, and the reader would blame the quote.
+    :invalid(_) if reader.line > 1 and line.starts_with("{byte_order_mark}\"") => fail BadLine {
+      reason: "the line starts with a byte-order mark",
+    }
     :invalid(kind) => fail BadLine { reason: "{kind.message()}" }
   }
 }
@@ -91,8 +97,12 @@ fn Export.add_row(edit self, line: Int, cells: [Text], header: Header) {
   }
 
   id = script.parse_name(cells[header.id])
-  if @lines.has(id) { fail BadLine { reason: "the id {id} is repeated" } }
-  @lines[id] = line
+  first_line = @lines.get_or_insert(id, line)
+  if id.contains(byte_order_mark) or cells[header.category].contains(byte_order_mark) {
+    fail BadLine { reason: "an id or a category can't have a byte-order mark" }
+  }
+
+  if first_line != line { fail BadLine { reason: "the id {id} is repeated" } }
   @rows[id] = script.parse_record(
     cells[header.date],
     cells[header.kind],

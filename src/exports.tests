@@ -71,6 +71,21 @@ test "every bad row is listed, by the line that it starts on" {
   ]
 }
 
+test "a row with a byte-order mark in its id or category says so, but its memo may have one" {
+  rows = """
+    a,2027-01-05,sale,tea,1,\u{feff}
+    \u{feff}{titles}b\u{feff}b,2027-01-05,sale,tea,1,
+    a,2027-01-05,sale,\u{feff}tea,1,
+    \u{feff}"c",2027-01-05,sale,tea,1,
+    """
+  expect problems("\u{feff}{titles}{rows}") == [
+    "line 3: an id or a category can't have a byte-order mark",
+    "line 4: an id or a category can't have a byte-order mark",
+    "line 5: an id or a category can't have a byte-order mark",
+    "line 6: the line starts with a byte-order mark",
+  ]
+}
+
 fn ids_and_categories(export: Export) -> List<Text> {
   export.rows.map((id, row) => "{id} {row.account.category}")
 }
@@ -91,7 +106,7 @@ test "a row may be of any length" {
   expect problems("{titles}a,2027-01-05,sale,tea,1,{"x".repeat(2_000_000)}") == []
 }
 
-test "any rows that are written out are read as they were" (rows: Rows) {
+test "any rows that are written out are read as they were, unless they have a mark" (rows: Rows) {
   var out = csv.Writer.for_programs(',')
   for id, record in rows {
     Record { date, account: Account { kind, category }, amount, memo } = record
@@ -99,7 +114,9 @@ test "any rows that are written out are read as they were" (rows: Rows) {
   }
 
   export = parse(titles + out.take_text())
-  expect export.rows == rows and export.problems == []
+  var unmarked = copy rows
+  unmarked.retain((id, row) => not "{id}{row.account.category}".contains("\u{feff}"))
+  expect export.rows == unmarked and export.problems.size == rows.size - unmarked.size
 }
 
 test "any file is read or refused" (rest: List<u8>) {
