@@ -5,10 +5,6 @@
   script's `add` went through, and it's then suspended while its `commit` waits. By rule 4 it gets in if
   it's resumed in time, so for now the close waits out its grace period, which is more than the few
   seconds of rule 16. Killing the script, or closing again with a shorter `--grace`, ends the wait.
-- Should there be a way to force an undo over later work? The ticket lets any transaction be named, but
-  putting a record back exactly could wipe out a later edit that whoever undoes hasn't seen, against
-  rule 6. For now such an undo is refused whole, whoever made the later edit. Undo the later transaction
-  first, or put that record back by hand.
 
 ## Rules that must always hold
 1. A closed month's reported totals never change by a cent.
@@ -20,7 +16,8 @@
    when its turn to write comes, so waiting counts against the grace period.
 5. A transaction that was reported as committed is never lost, and none is ever half saved, whatever
    crashes. The same goes for a close, which can always be finished.
-6. Nobody's edit is silently overwritten by someone who hadn't seen it. That goes for an undo too.
+6. Nobody's edit is silently overwritten by someone who hadn't seen it. That goes for an undo too. Edits
+   are compared by their values, so one that leaves a record just as the other expects it goes unnoticed.
 7. Damaged books are refused, and never reported as if they were whole.
 8. No close ever starts on a month that hasn't begun, and a refused close leaves the books as they were.
 9. Whatever the clock says later, a closed month stays closed with the same totals, and a close that
@@ -36,6 +33,8 @@
 16. A command that's suspended while it waits for its turn costs each other command a few seconds at
     most, however many transactions that has. The exception is a close that waits for it by rule 4.
 17. No import succeeds and leaves a row's record deleted without saying so.
+18. An undo can't be forced over later work. It's refused whole, whoever made the later edit.
+19. Existing books still open, with the same figures.
 
 ## Other rules
 - A transaction touches a month from its first `add`, `edit` or `delete` of a record that's dated in

@@ -39,6 +39,11 @@ net          50.00         0.00      50.00        60.00        110.00
 *As closed* is what was *recorded* in the month, plus the *adjustments* that it booked for earlier
 months. *As corrected* is what was recorded, plus the *corrections* that later months booked for it.
 
+Commands take turns to write, in the order that they began to wait. A transaction, an import or an undo
+that's already waiting for its turn when a close is started counts as earlier than that close. **A
+command that's still opening the books isn't yet waiting,** and nor is one that's catching up on what
+others have saved. One that's suspended, as by Ctrl-Z, may lose its place, and goes on when it's resumed.
+
 ## Importing the till's exports
 ```sh
 monthend shop init
@@ -62,10 +67,13 @@ monthend shop import till.csv --as importer
 committed #3
 ```
 **Import exports in the order that they were made. An older export after a newer one counts as a
-revision back.** `--dry-run` gives the counts or the refusal first, and saves nothing.
+revision back.** `--dry-run` gives the counts or the refusal first, and saves nothing. **The till mustn't
+reuse an id,** since its new sale would count as a revision of the old one.
 
 The file is UTF-8 CSV. Its header names those six columns once each, in any order, and others are
-ignored. Values are read as in `add`. The books remember the row last imported for each id:
+ignored. Values are read as in `add`, so **a memo with a line break refuses its export.** So does a
+byte-order mark in an id or a category, as joining two exports can leave. A mark at the file's very start
+is fine. The books remember the row last imported for each id:
 - An id that the books have never had is added. Records that the file omits are left alone.
 - A row that equals the remembered one changes nothing, even if its record was edited or deleted since.
 - Otherwise, each field that differs from the remembered row is set in the record. It *clashes* if the
@@ -78,6 +86,10 @@ A bad header, a bad row or a clash refuses the whole import, and each is listed 
 the row's value, or restores the deleted record, which counts as added. Either way the row is
 remembered, so the clash doesn't come back. An import is one transaction, and meets a close as a script
 does.
+
+Each row whose record is left deleted is listed on standard error, as `line 2: record t1 stays deleted`,
+and counts as unchanged. A dry run lists them too. So does an import that's refused for clashes, where a
+clashing row is listed only as a clash.
 
 ## Taking back a transaction
 `undo NUMBER` puts each record that a transaction changed back as it was just before: an added record is
@@ -98,10 +110,16 @@ monthend stall undo 2           # they're back
 2 added, 0 updated, 0 unchanged
 committed #1
 committed #2
+line 2: record t1 stays deleted
+line 3: record t2 stays deleted
 0 added, 0 updated, 2 unchanged
 nothing to commit
 committed #3
 ```
+**So to mend a wrong import that you've undone, undo the undo first, and then import the corrected file.**
+If you've already imported that file, undo that import before the undo. Its rows are remembered by then,
+so import the wrong file once more before the corrected one.
+
 Any transaction may be named, however old, but **an undo that would lose a later change to one of its
 records is refused whole.** Standard error lists each such record, as in `record t1 was last changed in
 #4, by bookkeeper`, and `history t1` shows all of its changes. Undo the later transactions first, newest
@@ -131,7 +149,7 @@ any date, a closed month stays closed, and a close that has started can be finis
 dated in the future.
 
 A script has one statement on each line, with words quoted as in a shell. Lines that start with `#`
-are comments.
+are comments. **Don't save over a script while it runs,** or it may commit a mix of both versions.
 
 | Statement | |
 |-|-|
@@ -140,6 +158,9 @@ are comments.
 | `edit ID FIELD=VALUE…` | The fields are `date`, `kind`, `category`, `amount` and `memo`. |
 | `delete ID` | |
 | `pause 2s` | Waits, leaving any transaction in flight. |
+
+An `add` is refused if its memo reads as an amount and has no quotes, since `rent 1 250.00` probably has
+a stray space. If it's really a memo, write `"4711"` or `'4711'`. Edits and imports need no such quotes.
 
 The exit code is 1 if a statement, an import, an undo or a close was refused, 2 for a wrong command line
 or a missing file, 3 for trouble with the disk or the output, and 4 if someone else changed a script's
@@ -150,8 +171,9 @@ its earlier commits.
 `journal` has a line of JSON for each commit, barrier and seal, and `head` has the size and checksum
 of the part that counts. Each saved head is also added to the journal as a receipt, so an older `head`
 can't hide later events. To back up books that are in use, copy `head` and then `journal`, and always
-restore both. Keep them on a local disk. An import's remembered rows are in its commit's line, which a
-build from before `import` refuses as damaged.
+restore both. **Try each backup with `report`. Restoring one reopens the months that were closed since.**
+Keep the books on a local disk. An import's remembered rows are in its commit's line, which a build from
+before `import` refuses as damaged.
 
 `holds/` has only locks. Don't remove it while commands are running, or a close won't wait for their
 transactions. Don't put files in it either, since one can stop a close or a write until it's removed.
@@ -210,6 +232,9 @@ These are proved of the commands.
   the remembered row's value.
 - An import saves at most one commit. Once it succeeds, all of its rows are remembered, so repeating it
   straight away finds no clash and nothing to commit.
+- The rows that an import picks out as staying deleted are exactly those that it leaves with no record.
+  Printing that list is only tested.
+- No imported id or category has a byte-order mark.
 - A dry run, or a file in which a bad row was found, holds nobody up and saves nothing.
 
 **Undos**
@@ -251,6 +276,9 @@ The tests of what isn't proved include:
   simulated machine. Kills are also tried on real processes.
 - Reporting on a closed month and finishing a close after the clock is set back.
 - That a writer or a close gets its turn beside busy importers, on a slow disk.
+- That a close lets in all that was waiting before it, and that a command which is suspended in line
+  costs the others only a few seconds. Both are tried on drawn mixes of commands, and on real processes.
+- That a stray space in an `add`'s amount never gives another amount.
 
 Each command checks the journal's checksum, and that every sealed snapshot of totals still matches
 the transactions before it. If not, it refuses the books.
