@@ -45,7 +45,7 @@
   and loses its place. When it's resumed, it goes to the back of the line.
 - A script's transaction that gets a turn between a close's start and its barrier counts as touching
   that month, since its next statement might. So the close waits for it, even if it turns out to change
-  only later months.
+  only later months. A close starts when its program begins to run, before it opens the books.
 - Any other transaction that first touches a month after its barrier waits at `commit` for the seal. One
   that touches only later months never waits.
 - A transaction that outlasts the grace period commits after the close, as adjustments.

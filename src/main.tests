@@ -324,7 +324,9 @@ test "a month has all that was waiting before its close started, and nothing fro
 
       wait(1s)  // They've all opened the books by then.
       closer = start_command("b close 2027-01 --grace 1h")
-      if not ends_at_once { wait(Duration.from_ms(5 * still_busy_for)) }
+
+      // After 2ms, the close has run its first instructions, but is still opening the books.
+      wait(if ends_at_once { 2ms } else { Duration.from_ms(5 * still_busy_for) })
       (writers, closer)
     })
 
