@@ -117,8 +117,8 @@ nothing to commit
 committed #3
 ```
 **So to mend a wrong import that you've undone, undo the undo first, and then import the corrected file.**
-If you've already imported that file, undo that import before the undo. Its rows are remembered by then,
-so import the wrong file once more before the corrected one.
+If you've already imported the corrected file, undo that import, and then the undo. Its rows are still
+remembered, so import the wrong file once more, and then the corrected one.
 
 Any transaction may be named, however old, but **an undo that would lose a later change to one of its
 records is refused whole.** Standard error lists each such record, as in `record t1 was last changed in
