@@ -15,10 +15,20 @@ const opening = """
   commit
   """
 
+// Runs a scene on a simulated machine that has the program, and no books yet.
+fn with_no_books(scene: fn()) { scenarios.run(main, autostart: false, scene) }
+
+// Runs a scene on new books in the folder b.
+fn with_empty_books(scene: fn()) {
+  with_no_books(() => {
+    expect run_command("b init") == CommandResult {}
+    scene()
+  })
+}
+
 // Runs a scene on books that have the opening records.
 fn with_books(scene: fn()) {
-  scenarios.run(main, autostart: false, () => {
-    expect run_command("b init") == CommandResult {}
+  with_empty_books(() => {
     expect run_command("b run --as owner", input: opening) == printed("committed #1")
     scene()
   })
@@ -196,7 +206,7 @@ test "a writer that outlasts the grace period falls after the close" with scenar
 }
 
 // Starts to commit February's sales one at a time, with no break between them.
-fn start_importer(name: Str) -> HostProcess {
+fn start_busy_script(name: Str) -> HostProcess {
   sales = List.filled_by(500, n => "begin\nadd {name}{n} 2027-02-10 sale web 1\ncommit\n")
   write_file(name, sales.join(""))
   start_command("b run {name}")
@@ -208,24 +218,24 @@ fn slow_the_disk(sync_time: Duration) {
   set_disk_fault(:slow(sync_time))
 }
 
-test "a busy importer doesn't use up another writer's grace period" with scenarios {
+test "a busy script doesn't use up another writer's grace period" with scenarios {
   with_books(() => {
     bookkeeper = start_writer("edit s1 amount=110")
     closer = start_close("10s")
     slow_the_disk(30ms)
-    importer = start_importer("web")
+    busy = start_busy_script("web")
     wait(1s)
     reply = finish_writer(bookkeeper)
     expect reply.stdout.starts_with("committed") and not reply.stdout.contains("adjustments")
-    expect outcome(closer).stdout == closed and importer.exit_code() is none
+    expect outcome(closer).stdout == closed and busy.exit_code() is none
   })
 }
 
-type Importers = Int where 1 <= it <= 3
+type Scripts = Int where 1 <= it <= 3
 type Milliseconds = Int where 5 <= it <= 400
 
-test "a writer or a close gets its turns, however busy the importers are" (
-  count: Importers,
+test "a writer or a close gets its turns, however busy the scripts are" (
+  count: Scripts,
   sync_time: Milliseconds,
   head_start: Milliseconds,
   is_close: Bool,
@@ -233,14 +243,14 @@ test "a writer or a close gets its turns, however busy the importers are" (
   set_time_limit(120s)
   with_books(() => {
     slow_the_disk(Duration.from_ms(sync_time))
-    importers = List.filled_by(count, n => start_importer("web{n}-"))
+    scripts = List.filled_by(count, n => start_busy_script("web{n}-"))
     wait(Duration.from_ms(head_start))
-    imported = importers.sum(importer => importer.stdout().lines().size)
+    committed = scripts.sum(script => script.stdout().lines().size)
     reply = if is_close { run_command("b close 2027-01") } else { transact("delete s1") }
     expect reply.exit_code == 0
 
-    // Each importer may go once ahead of each of its turns.
-    overtaken_by = importers.sum(importer => importer.stdout().lines().size) - imported
+    // Each script may go once ahead of each of its turns.
+    overtaken_by = scripts.sum(script => script.stdout().lines().size) - committed
     expect overtaken_by <= 3 * count
   })
 }
@@ -305,7 +315,7 @@ fn prepare_sale(route: Route, id: Str) -> Int {
 test "a month has all that was waiting before its close started, and nothing from after its barrier" (
   early: [Arrival; 4],
   late: Route,
-  has_importer: Bool,
+  has_busy_script: Bool,
   sync_time: Milliseconds,
   still_busy_for: Milliseconds,
   ends_at_once: Bool,
@@ -316,7 +326,7 @@ test "a month has all that was waiting before its close started, and nothing fro
     late_number = prepare_sale(late, "late")
     slow_the_disk(Duration.from_ms(sync_time))
     (writers, closer) = while_busy(() => {
-      if has_importer { _ = start_importer("web") }
+      if has_busy_script { _ = start_busy_script("web") }
       writers = List.filled_by(early.size, at => {
         wait(Duration.from_ms(early[at].gap))
         start_sale(early[at].route, "w{at}", numbers[at])
@@ -417,11 +427,11 @@ test "a command that's suspended while it waits costs a few seconds in all, and 
     expect time_sales("m", 12) < allowed
 
     slow_the_disk(Duration.from_ms(sync_time))
-    importer = start_importer("web")
+    busy = start_busy_script("web")
     wait(1s)
     for command in commands { command.signal(:cont) }
     expect commands.all(command => outcome(command).exit_code == 0)
-    expect importer.exit_code() is none
+    expect busy.exit_code() is none
   })
 }
 
@@ -511,8 +521,7 @@ test "mistaken closes" with scenarios {
 }
 
 test "a mistyped year isn't closed, on new books or once a record has it too" with scenarios {
-  scenarios.run(main, autostart: false, () => {
-    expect run_command("b init") == CommandResult {}
+  with_empty_books(() => {
     expect run_command("b close 2072-01") == stopped(1, "2072-01 hasn't begun")
     expect transact("add s1 2026-11-05 sale bread 100.00\nadd s2 2072-01-05 sale cake 40.00")
       == printed("committed #1")
@@ -570,8 +579,7 @@ test "a month that's next in order closes if it has begun, and otherwise nothing
   past: Past,
 ) with scenarios {
   month = "{year}-{month_of_year.zero_pad(2)}"
-  scenarios.run(main, autostart: false, () => {
-    expect run_command("b init") == CommandResult {}
+  with_empty_books(() => {
     if past != :new_books {
       expect transact("add s1 {month}-05 sale tea 1").exit_code == 0
     }
@@ -809,7 +817,7 @@ test "a reader sees all that was already saved, wherever it overlaps a write" wi
 }
 
 const correction = "begin\nedit s1 amount=110\nedit e1 date=2027-02-01\ncommit\n"
-const import_batch = "begin\nadd i1 2027-01-10 sale web 1\nadd i2 2027-01-11 sale web 2\ncommit\n"
+const web_batch = "begin\nadd i1 2027-01-10 sale web 1\nadd i2 2027-01-11 sale web 2\ncommit\n"
 
 test "whatever fails, a transaction is saved whole or not at all" with scenarios {
   with_books(() => {
@@ -841,7 +849,7 @@ test "whichever call the disk fails, a command that stops has exit code 3" with 
 }
 
 test "whatever fails, new books can still be started" with scenarios {
-  scenarios.run(main, autostart: false, () => check_all_or_nothing("b init", reads: ["b report"]))
+  with_no_books(() => check_all_or_nothing("b init", reads: ["b report"]))
 }
 
 // A close isn't all or nothing, since it may stop at its barrier.
@@ -862,7 +870,7 @@ test "whatever interrupts a close, closing again gives the same month" with scen
 
 table Concurrent | arguments: Str    | input: Str {
   correct        | "b run"           | correction
-  add_batch      | "b run"           | import_batch
+  add_batch      | "b run"           | web_batch
   close          | "b close 2027-01" | ""
   list           | "b records"       | ""
 }
@@ -918,7 +926,7 @@ test "the owner, the bookkeeper and the importer work at once, while things fail
     sim.set_max_delay(500ms)
     results = simulate(() => tasks.map_index(4, role => match role {
       0 => run_command("b run", input: correction.replace("commit", "pause 200ms\ncommit"))
-      1 => run_command("b run", input: import_batch)
+      1 => run_command("b run", input: web_batch)
       2 => run_command("b close 2027-01 --grace 300ms")
       else => watch_for_close()
     }))
@@ -1046,8 +1054,7 @@ fn expect_listings(books: Model, sealed: [Int]) {
 
 test "three closes with overlapping work match a plain model" (rounds: [Round; 3]) with scenarios {
   set_time_limit(120s)
-  scenarios.run(main, autostart: false, () => {
-    expect run_command("b init") == CommandResult {}
+  with_empty_books(() => {
     set_clock(start_of(month_name(present)))
     var books = Model {}, sealed = List<Int>()
     for round in rounds {
@@ -1079,8 +1086,7 @@ fn clashed(reasons: Str) -> CommandResult {
 }
 
 test "overlapping exports are imported without undoing the bookkeeper's work" with scenarios {
-  scenarios.run(main, autostart: false, () => {
-    expect run_command("b init") == CommandResult {}
+  with_empty_books(() => {
     write_file(
       "first.csv",
       """
@@ -1404,8 +1410,7 @@ test "imports between corrections and closes match a plain model" (
   shifts: [Shift; 5],
 ) with scenarios {
   set_time_limit(120s)
-  scenarios.run(main, autostart: false, () => {
-    expect run_command("b init") == CommandResult {}
+  with_empty_books(() => {
     set_clock(start_of(month_name(present)))
     var books = Model {}, sealed = List<Int>()
     var till = Map.of(Id.all, id => (id, first_rows[Int(id)]))
@@ -1429,8 +1434,7 @@ test "imports between corrections and closes match a plain model" (
 }
 
 test "a wrong script and a wrong import are taken back" with scenarios {
-  scenarios.run(main, autostart: false, () => {
-    expect run_command("b init") == CommandResult {}
+  with_empty_books(() => {
     scripts = """
       begin
       add s1 2026-11-05 sale bread 100.00 "market stall"
@@ -1491,8 +1495,7 @@ test "to later imports, an undo is an edit by hand, which can be undone too" wit
 
 test "an import says which sales stay deleted, and undoing the undo brings them back"
     with scenarios {
-  scenarios.run(main, autostart: false, () => {
-    expect run_command("b init") == CommandResult {}
+  with_empty_books(() => {
     t1 = "t1,2026-11-05,sale,bread,100,"
     (wrong, right) = ("{t1}\nt2,2026-11-06,sale,bread,999,", "{t1}\nt2,2026-11-06,sale,bread,40,")
     expect import_rows(wrong) == printed("2 added, 0 updated, 0 unchanged\ncommitted #1")
@@ -1568,8 +1571,7 @@ test "mistaken undos" with scenarios {
 
 // Runs a scene on books whose transaction #2 changed i1 in January, and i2 and i3 in February.
 fn with_a_mistake(scene: fn()) {
-  scenarios.run(main, autostart: false, () => {
-    expect run_command("b init") == CommandResult {}
+  with_empty_books(() => {
     expect import_rows("{first_export}\ns1,2027-01-05,sale,bread,100,").exit_code == 0
     expect transact("edit i1 amount=10\ndelete i2\nadd i3 2027-02-11 sale web 3")
       == printed("committed #2")
@@ -1710,8 +1712,7 @@ test "undos between scripts, imports and closes match a plain model" (
   days: [Day; 3],
 ) with scenarios {
   set_time_limit(120s)
-  scenarios.run(main, autostart: false, () => {
-    expect run_command("b init") == CommandResult {}
+  with_empty_books(() => {
     set_clock(start_of(month_name(present)))
     var books = Model {}, sealed = List<Int>()
     var till = Map.of(Id.all, id => (id, first_rows[Int(id)]))
