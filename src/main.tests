@@ -1052,18 +1052,25 @@ fn expect_listings(books: Model, sealed: [Int]) {
   for id in Id.all { expect lines_from("history {id.name}") == books.history(id) }
 }
 
-test "three closes with overlapping work match a plain model" (rounds: [Round; 3]) with scenarios {
-  set_time_limit(120s)
+// Runs a scene on empty books and on the model, and then compares every listing. The scene notes
+// each month that it closes in the list.
+fn with_model(scene: fn(edit Model, edit List<Int>)) {
   with_empty_books(() => {
     set_clock(start_of(month_name(present)))
     var books = Model {}, sealed = List<Int>()
+    scene(edit books, edit sealed)
+    expect_listings(books, sealed)
+  })
+}
+
+test "three closes with overlapping work match a plain model" (rounds: [Round; 3]) with scenarios {
+  set_time_limit(120s)
+  with_model((edit books, edit sealed) => {
     for round in rounds {
       play_round(edit books, round)
       sealed.push(books.at_close.size)
       expect_totals(books)
     }
-
-    expect_listings(books, sealed)
   })
 }
 
@@ -1283,21 +1290,24 @@ test "an import that waited for a close works its rows out afresh" with scenario
   })
 }
 
-test "the next close waits for an import whose adjustments it would book" with scenarios {
-  with_first_export(() => {
-    early = start_writer("edit s1 amount=110")
-    closer = start_close("1m")
-    importer = start_command("b import revised.csv")
-    wait(1s)
-    simulate(only: [], () => {
-      early.signal(:kill)
-      expect run_command("b close 2027-01").stdout == closed
-      expect run_command("b close 2027-02").stdout == "2027-02 is closed\n"
-      expect outcome(importer)
-        == printed("{revised_counts}\ncommitted #3, with adjustments in 2027-02")
-      expect outcome(closer).stdout == closed
-    })
+// Holds a command back at January's barrier, and then races February's close against it.
+fn expect_next_close_to_wait(command: Str, reply: CommandResult) {
+  early = start_writer("edit s1 amount=110")
+  closer = start_close("1m")
+  held_back = start_command(command)
+  wait(1s)
+  simulate(only: [], () => {
+    early.signal(:kill)
+    expect run_command("b close 2027-01").stdout == closed
+    expect run_command("b close 2027-02").stdout == "2027-02 is closed\n"
+    expect outcome(held_back) == reply
+    expect outcome(closer).stdout == closed
   })
+}
+
+test "the next close waits for an import whose adjustments it would book" with scenarios {
+  reply = printed("{revised_counts}\ncommitted #3, with adjustments in 2027-02")
+  with_first_export(() => expect_next_close_to_wait("b import revised.csv", reply))
 }
 
 test "a script that hadn't seen an import's change is refused" with scenarios {
@@ -1362,6 +1372,15 @@ data Shift {
   prefer: Prefer,
 }
 
+fn till_with(rows: [Item; 4]) -> Items { Map.of(Id.all, id => (id, rows[Int(id)])) }
+
+fn close_next_month(edit books: Model, edit sealed: List<Int>) {
+  month = books.next_open()
+  expect run_command("b close {month_name(month)}").exit_code == 0
+  books.close_through(month)
+  sealed.push(month)
+}
+
 fn do_handwork(edit books: Model, till: Items, handwork: Handwork) {
   wanted = match handwork {
     :correct(Revision { id, field, source }) => {
@@ -1410,26 +1429,17 @@ test "imports between corrections and closes match a plain model" (
   shifts: [Shift; 5],
 ) with scenarios {
   set_time_limit(120s)
-  with_empty_books(() => {
-    set_clock(start_of(month_name(present)))
-    var books = Model {}, sealed = List<Int>()
-    var till = Map.of(Id.all, id => (id, first_rows[Int(id)]))
+  with_model((edit books, edit sealed) => {
+    var till = till_with(first_rows)
     for shift in shifts {
       for Revision { id, field, source } in shift.revisions { till[id].copy_field(field, source) }
       for handwork in shift.handwork { do_handwork(edit books, till, handwork) }
-      if shift.closes_a_month {
-        month = books.next_open()
-        expect run_command("b close {month_name(month)}").exit_code == 0
-        books.close_through(month)
-        sealed.push(month)
-      }
+      if shift.closes_a_month { close_next_month(edit books, edit sealed) }
 
       var rows = copy till
       rows.retain((id, _) => shift.omitted != id)
       expect_import(edit books, rows, shift.prefer)
     }
-
-    expect_listings(books, sealed)
   })
 }
 
@@ -1628,19 +1638,7 @@ test "an undo that waited for a close is worked out afresh" with scenarios {
 }
 
 test "the next close waits for an undo whose adjustments it would book" with scenarios {
-  with_a_mistake(() => {
-    early = start_writer("edit s1 amount=110")
-    closer = start_close("1m")
-    undoer = start_command("b undo 2")
-    wait(1s)
-    simulate(only: [], () => {
-      early.signal(:kill)
-      expect run_command("b close 2027-01").stdout == closed
-      expect run_command("b close 2027-02").stdout == "2027-02 is closed\n"
-      expect outcome(undoer) == adjusted(3)
-      expect outcome(closer).stdout == closed
-    })
-  })
+  with_a_mistake(() => expect_next_close_to_wait("b undo 2", adjusted(3)))
 }
 
 test "a script that hadn't seen an undo is refused" with scenarios {
@@ -1712,28 +1710,19 @@ test "undos between scripts, imports and closes match a plain model" (
   days: [Day; 3],
 ) with scenarios {
   set_time_limit(120s)
-  with_empty_books(() => {
-    set_clock(start_of(month_name(present)))
-    var books = Model {}, sealed = List<Int>()
-    var till = Map.of(Id.all, id => (id, first_rows[Int(id)]))
+  with_model((edit books, edit sealed) => {
+    var till = till_with(first_rows)
     for day in days {
       till[day.revision.id].copy_field(day.revision.field, day.revision.source)
       expect_import(edit books, till, day.prefer)
       work = books.plan(day.edits)
       expect books.commit(work) and transact(work.script).exit_code == 0
       do_handwork(edit books, till, day.handwork)
-      if day.closes_a_month {
-        month = books.next_open()
-        expect run_command("b close {month_name(month)}").exit_code == 0
-        books.close_through(month)
-        sealed.push(month)
-      }
+      if day.closes_a_month { close_next_month(edit books, edit sealed) }
 
       for reach in day.undos {
         expect_undo(edit books, books.before_commit.size + 1 - reach)
       }
     }
-
-    expect_listings(books, sealed)
   })
 }
