@@ -1,10 +1,10 @@
-import ./samples { change, february, january, march, sale }
+import ./samples { change, committing, february, january, march, sale }
 
 const noon = Moment.from_seconds(1_800_000_000)
 const deadline = noon + 30s
 
 fn adding(id: Name, date: Str, held: YearMonth, at: Moment = noon) -> Event {
-  :commit(Commit { author: "ann", at, held, changes: change(id, none, sale(date, "bread", 1.00)) })
+  committing(change(id, none, sale(date, "bread", 1.00)), held, at)
 }
 
 fn barrier_on(month: YearMonth) -> Event { :barrier(Barrier { month, deadline }) }
@@ -32,8 +32,7 @@ test "a barrier lets in only earlier writers, and only until its deadline" {
 test "moving a record out of the closing month touches that month" {
   books = closing_january()
   changes = change("a", books.ledger.records.get("a"), sale("2027-03-01", "bread", 1.00))
-  expect books.refusal(:commit(Commit { author: "ann", at: noon, held: february, changes }))
-    == :behind_barrier(january)
+  expect books.refusal(committing(changes, february, noon)) == :behind_barrier(january)
 }
 
 test "whoever was held back can commit after the seal" {
@@ -80,15 +79,11 @@ test "a seal needs its barrier, and the right totals" {
   expect closing_january().refusal(seal) == :wrong_snapshot
 }
 
-fn committing(changes: Changes, imported: Rows = Map()) -> Event {
-  :commit(Commit { author: "ann", at: noon, held: none, changes, imported })
-}
-
 test "the last row for each id is remembered, and no barrier holds that back" {
   (first, second) = (sale("2027-01-05", "bread", 1.00), sale("2027-01-05", "bread", 2.00))
   var books = closing_january()
-  books.apply(committing(Map(), Map.of_pairs([("a", first), ("b", first)])))
-  books.apply(committing(Map(), Map.of_pairs([("a", second)])))
+  books.apply(committing(Map(), none, noon, Map.of_pairs([("a", first), ("b", first)])))
+  books.apply(committing(Map(), none, noon, Map.of_pairs([("a", second)])))
   expect books.remembered == Map.of_pairs([("a", second), ("b", first)])
   expect books.ledger.records.values() == [first]
 }
@@ -96,10 +91,10 @@ test "the last row for each id is remembered, and no barrier holds that back" {
 test "the books have had a deleted record, but not one that was never committed" {
   record = sale("2027-01-05", "bread", 1.00)
   var books = Books.new()
-  books.apply(committing(change("a", none, none)))
+  books.apply(committing(change("a", none, none), held: none))
   expect not books.has_had("a")
-  books.apply(committing(change("a", none, record)))
+  books.apply(committing(change("a", none, record), held: none))
   expect books.has_had("a")
-  books.apply(committing(change("a", record, none)))
+  books.apply(committing(change("a", record, none), held: none))
   expect books.has_had("a") and not books.has_had("b")
 }

@@ -1,26 +1,15 @@
-import ./books { Commit }
-import ./samples { change, january, sale }
+import ./samples { change, sale, set_record }
 
 fn bread(amount: records.Amount) -> Record { sale("2027-01-05", "bread", amount) }
 
 fn one_row(row: Record) -> Rows { Map.of_pairs([("a", row)]) }
 
-fn set_record(edit books: Books, after: Record?, imported: Rows = Map()) {
-  changes = change("a", books.ledger.records.get("a"), after)
-  books.apply(:commit(Commit {
-    author: "ann",
-    at: Moment.epoch(),
-    held: january,
-    changes,
-    imported,
-  }))
-}
-
 // Returns books in which a sale of bread for 1.00 was imported or added, and then left like this.
 fn corrected_to(record: Record?, was_imported: Bool = true) -> Books {
   var books = Books.new()
-  set_record(edit books, bread(1.00), if was_imported { one_row(bread(1.00)) } else { Map() })
-  set_record(edit books, record)
+  imported = if was_imported { one_row(bread(1.00)) } else { Rows() }
+  set_record(edit books, "a", bread(1.00), imported: imported)
+  set_record(edit books, "a", record)
   books
 }
 

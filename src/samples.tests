@@ -1,6 +1,7 @@
 // Short ways to write the values that tests need.
 import time { Date, YearMonth }
-import ./records { Account, Amount, Change, Changes, Name, Record }
+import ./books { Books, Commit, Event }
+import ./records { Account, Amount, Change, Changes, Name, Record, Rows }
 
 pub const january = YearMonth { year: 2027, month: 1 }
 pub const february = YearMonth { year: 2027, month: 2 }
@@ -16,4 +17,24 @@ pub fn sale(date: Str, category: Name, amount: Amount) -> Record {
 
 pub fn change(id: Name, before: Record?, after: Record?) -> Changes {
   Map.of_pairs([(id, Change { before, after })])
+}
+
+pub fn committing(
+  changes: Changes,
+  held: YearMonth? = january,
+  at: Moment = Moment.epoch(),
+  imported: Rows = Map(),
+) -> Event {
+  :commit(Commit { author: "ann", at, held, changes, imported })
+}
+
+// Commits a change that leaves one record like this.
+pub fn set_record(
+  edit books: Books,
+  id: Name,
+  after: Record?,
+  held: YearMonth = january,
+  imported: Rows = Map(),
+) {
+  books.apply(committing(change(id, books.ledger.records.get(id), after), held, imported: imported))
 }

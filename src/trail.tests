@@ -1,8 +1,8 @@
-import ./books { Barrier, Commit, Seal }
+import ./books { Barrier, Seal }
 import ./ledger { Figures, Line }
 import ./model { Edit, Item }
 import ./records { Amount }
-import ./samples { change, sale }
+import ./samples { sale, set_record }
 
 type Step = change(Edit) | close
 
@@ -17,11 +17,8 @@ fn books_after(steps: [Step]) -> Books {
   at = Moment.epoch()
   for step in steps {
     match step {
-      :change(Edit { id, item }) => {
-        after = item.map(it => record_of(it))
-        changes = change(id.name, books.ledger.records.get(id.name), after)
-        books.apply(:commit(Commit { author: "ann", at, held: month, changes }))
-      }
+      :change(Edit { id, item }) =>
+        set_record(edit books, id.name, item.map(it => record_of(it)), month)
       :close => {
         books.apply(:barrier(Barrier { month, deadline: at }))
         books.apply(:seal(Seal { month, at, snapshot: books.snapshot(month) }))

@@ -1,5 +1,4 @@
-import ./books { Commit }
-import ./samples { change, january, sale }
+import ./samples { change, sale, set_record }
 
 fn bread(amount: records.Amount) -> Record? { sale("2027-01-05", "bread", amount) }
 
@@ -8,11 +7,7 @@ fn cake(amount: records.Amount) -> Record? { sale("2027-01-05", "cake", amount) 
 // Returns books in which transactions 1, 2 and so on each left record a like this.
 fn with_versions(versions: [Record?]) -> Books {
   var books = Books.new()
-  for after in versions {
-    changes = change("a", books.ledger.records.get("a"), after)
-    books.apply(:commit(Commit { author: "ann", at: Moment.epoch(), held: january, changes }))
-  }
-
+  for after in versions { set_record(edit books, "a", after) }
   books
 }
 
