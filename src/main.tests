@@ -1,67 +1,20 @@
 // These tests run the real main on a simulated machine.
 import sim
 import tasks
-import ./model { Edit, Field, Id, Item, Items, Model, Month, Prefer, Work, month_name }
 import server/scenarios {
-  CommandResult, HostProcess, check_all_or_nothing, check_concurrent, main_host, move_clock,
-  power_loss, run_command, read_file, set_disk_fault, start_command, wait, write_file,
+  CommandResult, HostProcess, check_all_or_nothing, check_concurrent, main_host, power_loss,
+  read_file, run_command, set_disk_fault, start_command, wait, write_file,
 }
-
-const opening = """
-  begin
-  add s1 2027-01-05 sale bread 100.00 "market stall"
-  add s2 2027-01-20 sale cake 40.00
-  add e1 2027-01-31 expense rent 60.00
-  commit
-  """
+import ./model { Edit, Field, Id, Item, Items, Model, Month, Prefer, Work, month_name }
+import ./scenes/helpers {
+  Column, adjusted, clashed, close_and_correct, closed, closed_on_stragglers, column, correction,
+  finish_writer, first_export, import_rows, lines_from, outcome, overtaken, printed, revised_counts,
+  saved_files, set_clock, start_close, start_of, start_writer, stopped, transact, warned,
+  with_a_mistake, with_books, with_empty_books, with_first_export, write_export,
+}
 
 // Runs a scene on a simulated machine that has the program, and no books yet.
-fn with_no_books(scene: fn()) { scenarios.run(main, autostart: false, scene) }
-
-// Runs a scene on new books in the folder b.
-fn with_empty_books(scene: fn()) {
-  with_no_books(() => {
-    expect run_command("b init") == CommandResult {}
-    scene()
-  })
-}
-
-// Runs a scene on books that have the opening records.
-fn with_books(scene: fn()) {
-  with_empty_books(() => {
-    expect run_command("b run --as owner", input: opening) == printed("committed #1")
-    scene()
-  })
-}
-
-fn printed(text: Str) -> CommandResult { CommandResult { stdout: "{text}\n" } }
-
-fn stopped(exit_code: Int, message: Str) -> CommandResult {
-  CommandResult { exit_code, stderr: "monthend: {message}\n" }
-}
-
-fn transact(changes: Str) -> CommandResult {
-  run_command("b run", input: "begin\n{changes}\ncommit\n")
-}
-
-// Starts a transaction, and leaves it in flight.
-fn start_writer(changes: Str) -> HostProcess {
-  writer = start_command("b run")
-  writer.type_text("begin\n{changes}\n")
-  wait(1s)
-  writer
-}
-
-fn finish_writer(writer: HostProcess) -> CommandResult {
-  writer.type_text("commit\n")
-  writer.close_input()
-  outcome(writer)
-}
-
-fn outcome(process: HostProcess) -> CommandResult {
-  exit_code = process.wait_for_exit(2m) else panic("the command should have ended")
-  CommandResult { exit_code, stdout: process.stdout(), stderr: process.stderr() }
-}
+pub fn with_no_books(scene: fn()) { scenarios.run(main, autostart: false, scene) }
 
 test "committed records are there for the next run" with scenarios {
   with_books(() => {
@@ -156,24 +109,6 @@ test "mistaken commands, and damaged books" with scenarios {
     write_file("b/journal", "")
     expect run_command("b records") == stopped(3, "the books are damaged: the journal is cut short")
   })
-}
-
-// Starts to close January, and returns once the close is waiting for someone.
-fn start_close(grace: Str) -> HostProcess {
-  closer = start_command("b close 2027-01 --grace {grace}")
-  wait(1s)
-  expect closer.exit_code() is none
-  expect closer.stderr().starts_with("waiting for transactions in flight, until ")
-  closer
-}
-
-const closed = "2027-01 is closed\n"
-
-const closed_on_stragglers =
-  "{closed}transactions that outlasted the grace period fall after the close\n"
-
-fn adjusted(number: Int) -> CommandResult {
-  printed("committed #{number}, with adjustments in 2027-02")
 }
 
 test "a close drains earlier writers, and holds later ones back" with scenarios {
@@ -542,14 +477,6 @@ test "a mistyped year isn't closed, on new books or once a record has it too" wi
   })
 }
 
-fn set_clock(to: Moment) { move_clock(to - Clock.now()) }
-
-fn start_of(month: Str) -> Moment {
-  time.parse("{month}-01T00:00:00Z") else panic("a test's month is valid")
-}
-
-fn saved_files() -> (Text?, Text?) { (read_file("b/head"), read_file("b/journal")) }
-
 type Year = Int where 1971 <= it <= 9998
 type MonthOfYear = Int where 1 <= it <= 12
 
@@ -648,13 +575,6 @@ test "a close that has started can be finished when the clock is set back" with 
 
     expect run_command("b report 2027-01").stdout.starts_with("2027-01: closed\n")
   })
-}
-
-// Closes January, and then corrects an amount, a category and a date in it.
-fn close_and_correct() {
-  expect run_command("b close 2027-01").stdout == closed
-  corrections = "begin\nedit s1 amount=110\nedit s2 category=bread\nedit e1 date=2027-02-01\ncommit"
-  expect run_command("b run --as bookkeeper", input: corrections) == adjusted(2)
 }
 
 test "a report shows each month as closed and as corrected" with scenarios {
@@ -816,7 +736,6 @@ test "a reader sees all that was already saved, wherever it overlaps a write" wi
   })
 }
 
-const correction = "begin\nedit s1 amount=110\nedit e1 date=2027-02-01\ncommit\n"
 const web_batch = "begin\nadd i1 2027-01-10 sale web 1\nadd i2 2027-01-11 sale web 2\ncommit\n"
 
 test "whatever fails, a transaction is saved whole or not at all" with scenarios {
@@ -890,23 +809,6 @@ test "two commands at once act as if one ran after the other" (
       second_input: second.input,
     )
   })
-}
-
-table Column | from_end: Int {
-  booked     | 3
-  corrected  | 1
-}
-
-// Reads one column of a month's report, without its zeros.
-fn column(month_report: Str, wanted: Column) -> Map<Text, Text> {
-  var cells = Map<Text, Text>()
-  for line in month_report.lines()[2..] {
-    words = line.words().list()
-    cell = words[words.size - wanted.from_end]
-    if cell != "0.00" { cells[words[0]] = cell }
-  }
-
-  cells
 }
 
 // Returns the first report that shows January closed, if one of a few does.
@@ -1016,18 +918,6 @@ fn play_round(edit books: Model, round: Round) {
   land(edit books, flights, :after_the_barrier)
 }
 
-// Returns what a command prints, with single spaces, and without column titles or who wrote when.
-fn lines_from(command: Str) -> List<Text> {
-  shown = run_command("b {command}")
-  expect shown.exit_code == 0
-  shown.stdout.lines()
-    .map(line => line.words().list().join(" ").replace(" {time.date(Clock.now())} unnamed", ""))
-    .filter(
-      line => not line.is_empty()
-        and not ["recorded ", "with ", "id ", "# "].any(title => line.starts_with(title))
-    )
-}
-
 fn expect_totals(books: Model) {
   for month in 1..=7 {
     expect lines_from("report {month_name(month)}") == books.month_report(month)
@@ -1072,24 +962,6 @@ test "three closes with overlapping work match a plain model" (rounds: [Round; 3
       expect_totals(books)
     }
   })
-}
-
-fn write_export(name: Str, rows: Str) {
-  write_file(name, "id,date,kind,category,amount,memo\n{rows}\n")
-}
-
-fn import_rows(rows: Str, options: Str = "") -> CommandResult {
-  write_export("till.csv", rows)
-  run_command("b import till.csv {options}")
-}
-
-fn warned(text: Str, warnings: Str) -> CommandResult {
-  CommandResult { ..printed(text), stderr: "{warnings}\n" }
-}
-
-fn clashed(reasons: Str) -> CommandResult {
-  advice = "monthend: nothing was imported (--prefer books or --prefer file settles clashes)"
-  CommandResult { exit_code: 1, stderr: "{reasons}\n{advice}\n" }
 }
 
 test "overlapping exports are imported without undoing the bookkeeper's work" with scenarios {
@@ -1205,22 +1077,6 @@ test "mistaken imports, and an empty one" with scenarios {
     expect run_command("typo import till.csv").exit_code == 2
     expect import_rows("") == printed("0 added, 0 updated, 0 unchanged\nnothing to commit")
     expect import_rows("", "--dry-run") == printed("0 added, 0 updated, 0 unchanged\nnothing saved")
-  })
-}
-
-const first_export = "i1,2027-01-10,sale,web,1,\ni2,2027-02-10,sale,web,2,"
-
-const revised_export =
-  "i1,2027-01-10,sale,web,5,\ni2,2027-02-10,sale,web,2,\ni3,2027-02-11,sale,web,3,"
-
-const revised_counts = "1 added, 1 updated, 1 unchanged"
-
-// Runs a scene on books that have the first export. The revised one is in revised.csv.
-fn with_first_export(scene: fn()) {
-  with_books(() => {
-    expect import_rows(first_export) == printed("2 added, 0 updated, 0 unchanged\ncommitted #2")
-    write_export("revised.csv", revised_export)
-    scene()
   })
 }
 
@@ -1536,11 +1392,6 @@ test "an undo whose records are as they were has nothing to commit" with scenari
   })
 }
 
-fn overtaken(reasons: Str) -> CommandResult {
-  summary = "monthend: nothing was undone, since later changes would be lost"
-  CommandResult { exit_code: 1, stderr: "{reasons}\n{summary}\n" }
-}
-
 test "an undo that would lose later work is refused whole, until that's undone" with scenarios {
   with_first_export(() => {
     expect run_command("b run --as ann", input: "begin\nedit i1 memo=checked\ncommit")
@@ -1576,16 +1427,6 @@ test "mistaken undos" with scenarios {
     expect run_command("typo undo 1")
       == stopped(2, "there are no books in that folder (init starts them)")
     expect saved_files() == before
-  })
-}
-
-// Runs a scene on books whose transaction #2 changed i1 in January, and i2 and i3 in February.
-fn with_a_mistake(scene: fn()) {
-  with_empty_books(() => {
-    expect import_rows("{first_export}\ns1,2027-01-05,sale,bread,100,").exit_code == 0
-    expect transact("edit i1 amount=10\ndelete i2\nadd i3 2027-02-11 sale web 3")
-      == printed("committed #2")
-    scene()
   })
 }
 
