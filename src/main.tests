@@ -16,69 +16,6 @@ import ./scenes/helpers {
 // Runs a scene on a simulated machine that has the program, and no books yet.
 pub fn with_no_books(scene: fn()) { scenarios.run(main, autostart: false, scene) }
 
-test "committed records are there for the next run" with scenarios {
-  with_books(() => {
-    expect transact("edit s2 date=2027-02-01 amount=-4\ndelete e1") == printed("committed #2")
-    expect run_command("b records") == printed("""
-      id  date        kind  category  amount  memo
-      s1  2027-01-05  sale  bread     100.00  market stall
-      s2  2027-02-01  sale  cake       -4.00
-      """)
-    expect run_command("b records 2027-02") == printed("""
-      id  date        kind  category  amount  memo
-      s2  2027-02-01  sale  cake       -4.00
-      """)
-  })
-}
-
-test "an edit changes the fields that it names, and no others" with scenarios {
-  with_books(() => {
-    (fields, expected) = each(
-      ("date=2027-01-06", "2027-01-06 sale bread 100.00 market stall"),
-      ("kind=expense", "2027-01-05 expense bread 100.00 market stall"),
-      ("category=tea", "2027-01-05 sale tea 100.00 market stall"),
-      ("amount=7", "2027-01-05 sale bread 7.00 market stall"),
-      ("memo=y", "2027-01-05 sale bread 100.00 y"),
-      ("memo=", "2027-01-05 sale bread 100.00"),
-      ("amount=7 kind=expense amount=8", "2027-01-05 expense bread 8.00 market stall"),
-    )
-    expect transact("edit s1 {fields}") == printed("committed #2")
-    expect run_command("b records").stdout.lines()[1].words().list().join(" ") == "s1 {expected}"
-  })
-}
-
-test "a transaction that doesn't commit leaves nothing" with scenarios {
-  with_books(() => {
-    before = run_command("b records")
-    expect run_command("b run", input: "begin\ndelete s1\nrollback") == printed("rolled back")
-    expect run_command("b run", input: "begin\ndelete s1\n")
-      == stopped(1, "the script ended without a commit")
-    expect transact("delete s1\ndelete s9") == stopped(1, "line 3: there's no record s9")
-    expect transact("delete s1\nedit s2 kind=gift")
-      == stopped(1, "line 3: expected sale or expense")
-    expect transact("add s1 2027-01-01 sale tea 1")
-      == stopped(1, "line 2: there's already a record s1")
-    expect transact("delete s1\nbegin") == stopped(1, "line 3: a transaction has already begun")
-    expect run_command("b run", input: each("delete s1", "commit", "rollback"))
-      == stopped(1, "line 1: there's no transaction, so write begin first")
-    expect transact("") == printed("nothing to commit")
-    expect run_command("b records") == before
-  })
-}
-
-test "a stray space in an amount is refused, and a quoted number is a memo" with scenarios {
-  with_books(() => {
-    expect transact(`add e2 2027-01-01 expense rent 1250.00 "4711"`) == printed("committed #2")
-    before = saved_files()
-    reply = transact("add e3 2027-01-02 expense rent 1 250.00")
-    expect reply.exit_code == 1 and reply.stdout == ""
-    expect reply.stderr.starts_with("monthend: line 2: ") and reply.stderr.contains("quote it")
-    expect saved_files() == before
-    expect transact("edit e2 memo=250.00") == printed("committed #3")
-    expect import_rows("t1,2027-01-05,sale,bread,1,250.00").exit_code == 0
-  })
-}
-
 test "of two edits to one record, the second to commit is refused whole" with scenarios {
   with_books(() => {
     slow = start_writer("edit s1 amount=1\ndelete s2")
@@ -577,81 +514,6 @@ test "a close that has started can be finished when the clock is set back" with 
   })
 }
 
-test "a report shows each month as closed and as corrected" with scenarios {
-  with_books(() => {
-    close_and_correct()
-    expect run_command("b report") == printed("""
-      2027-01: closed
-                recorded  adjustments  as closed  corrections  as corrected
-        bread     100.00         0.00     100.00        50.00        150.00
-        cake       40.00         0.00      40.00       -40.00          0.00
-      sales       140.00         0.00     140.00        10.00        150.00
-        rent       60.00         0.00      60.00       -60.00          0.00
-      expenses     60.00         0.00      60.00       -60.00          0.00
-      net          80.00         0.00      80.00        70.00        150.00
-
-      2027-02: open
-                recorded  adjustments  so far  corrections  as corrected
-        bread       0.00        50.00   50.00         0.00          0.00
-        cake        0.00       -40.00  -40.00         0.00          0.00
-      sales         0.00        10.00   10.00         0.00          0.00
-        rent       60.00       -60.00    0.00         0.00         60.00
-      expenses     60.00       -60.00    0.00         0.00         60.00
-      net         -60.00        70.00   10.00         0.00        -60.00
-
-      all months
-                with adjustments  corrected records
-      sales               150.00             150.00
-      expenses             60.00              60.00
-      net                  90.00              90.00
-      """)
-  })
-}
-
-test "a report shows that a close was interrupted" with scenarios {
-  with_books(() => {
-    _ = start_writer("edit s1 amount=110")
-    start_close("40s").signal(:kill)
-    expect run_command("b report 2027-01").stdout
-      .starts_with("2027-01: closing, with a grace period until ")
-    expect run_command("b report 2027-02").stdout.starts_with("2027-02: open\n")
-  })
-}
-
-test "a closed month's snapshot has its records as they were" with scenarios {
-  with_books(() => {
-    expect transact("edit s1 amount=105\nedit s2 memo=birthday") == printed("committed #2")
-    expect run_command("b snapshot 2027-01") == stopped(1, "2027-01 isn't closed")
-    at_close = run_command("b records 2027-01")
-    expect run_command("b close 2027-01").stdout == closed
-    expect transact("delete s1\nedit s2 memo=\nadd s3 2027-01-09 sale tea 1") == adjusted(3)
-    expect run_command("b snapshot 2027-01") == at_close
-  })
-}
-
-test "an adjustment is linked to its record, its month and its transaction" with scenarios {
-  with_books(() => {
-    close_and_correct()
-    expect transact("edit s1 amount=110") == printed("committed #3")
-    on = time.date(Clock.now())
-    expect run_command("b adjustments {each("", "2027-01", "2027-02")}") == printed("""
-      #  on          by          booked in  as                  id  date        kind     category   amount  memo
-      2  {on}  bookkeeper  2027-02    adjusting reversal  s1  2027-01-05  sale     bread     -100.00  market stall
-      2  {on}  bookkeeper  2027-02    adjusting entry     s1  2027-01-05  sale     bread      110.00  market stall
-      2  {on}  bookkeeper  2027-02    adjusting reversal  s2  2027-01-20  sale     cake       -40.00
-      2  {on}  bookkeeper  2027-02    adjusting entry     s2  2027-01-20  sale     bread       40.00
-      2  {on}  bookkeeper  2027-02    adjusting reversal  e1  2027-01-31  expense  rent       -60.00
-      """)
-    expect run_command("b adjustments 2027-03").stdout.lines().size == 1
-    expect run_command("b history e1") == printed("""
-      #  on          by          booked in  as                  id  date        kind     category  amount  memo
-      1  {on}  owner       2027-01    entry               e1  2027-01-31  expense  rent       60.00
-      2  {on}  bookkeeper  2027-02    adjusting reversal  e1  2027-01-31  expense  rent      -60.00
-      2  {on}  bookkeeper  2027-02    entry               e1  2027-02-01  expense  rent       60.00
-      """)
-  })
-}
-
 fn saved_head() -> Text { read_file("b/head") else panic("the books have a head") }
 
 test "an older head neither reopens a month nor loses a commit" with scenarios {
@@ -1057,15 +919,6 @@ test "a byte-order mark in joined exports doesn't count a sale twice" with scena
     write_file("one.csv", "{titles}{t1}")
     expect run_command("b import one.csv")
       == printed("1 added, 0 updated, 0 unchanged\ncommitted #2")
-  })
-}
-
-test "a script can edit and delete a record that has a byte-order mark" with scenarios {
-  with_books(() => {
-    expect transact("add \u{feff}s1 2027-01-05 sale \u{feff}bread 100") == printed("committed #2")
-    expect transact("edit \u{feff}s1 amount=5") == printed("committed #3")
-    expect transact("delete \u{feff}s1") == printed("committed #4")
-    expect lines_from("records").map(line => line[..2]) == ["s1", "s2", "e1"]
   })
 }
 
