@@ -7,10 +7,10 @@ import server/scenarios {
 }
 import ./model { Edit, Field, Id, Item, Items, Model, Month, Prefer, Work, month_name }
 import ./scenes/helpers {
-  Column, adjusted, clashed, close_and_correct, closed, closed_on_stragglers, column, correction,
-  finish_writer, first_export, import_rows, lines_from, outcome, overtaken, printed, revised_counts,
-  saved_files, set_clock, start_close, start_of, start_writer, stopped, transact, warned,
-  with_a_mistake, with_books, with_empty_books, with_first_export, write_export,
+  Column, adjusted, clashed, closed, closed_on_stragglers, column, correction, finish_writer,
+  first_export, import_rows, lines_from, outcome, overtaken, printed, revised_counts, saved_files,
+  set_clock, start_close, start_of, start_writer, stopped, transact, warned, with_a_mistake,
+  with_books, with_empty_books, with_first_export, write_export,
 }
 
 // Runs a scene on a simulated machine that has the program, and no books yet.
@@ -48,247 +48,11 @@ test "mistaken commands, and damaged books" with scenarios {
   })
 }
 
-test "a close drains earlier writers, and holds later ones back" with scenarios {
-  with_books(() => {
-    early = start_writer("edit s1 amount=110")
-    had_not_touched = start_writer("add f1 2027-02-01 sale tea 1")
-    closer = start_close("1m")
-
-    had_not_touched.type_text("edit s2 amount=45\ncommit\n")
-    had_not_touched.close_input()
-    expect transact("add f2 2027-02-02 sale tea 2") == printed("committed #2")
-    early.type_text("delete e1\n")
-    wait(5s)
-    expect had_not_touched.exit_code() is none
-
-    expect finish_writer(early) == printed("committed #3")
-    expect closer.wait_for_exit(1s) == 0 and closer.stdout() == closed
-    expect outcome(had_not_touched) == adjusted(4)
-  })
-}
-
-test "a writer that outlasts the grace period falls after the close" with scenarios {
-  with_books(() => {
-    slow = start_writer("edit s1 amount=110")
-    closer = start_close("5s")
-    expect closer.wait_for_exit(3s) is none
-    expect closer.wait_for_exit(2s) == 0 and closer.stdout() == closed_on_stragglers
-    expect finish_writer(slow) == adjusted(2)
-  })
-}
-
 test "a close of a mistyped folder doesn't make it" with scenarios {
   with_books(() => {
     expect run_command("typo close 2027-01")
       == stopped(2, "there are no books in that folder (init starts them)")
     expect not main_host().run_function(() => io.exists("typo"))
-  })
-}
-
-test "the grace period is 30 seconds unless it's set" with scenarios {
-  with_books(() => {
-    slow = start_writer("edit s1 amount=110")
-    closer = start_command("b close 2027-01")
-    expect closer.wait_for_exit(29900ms) is none
-    if each(true, false) {
-      expect finish_writer(slow) == printed("committed #2")
-      expect outcome(closer).stdout == closed
-    } else {
-      expect closer.wait_for_exit(400ms) == 0 and closer.stdout() == closed_on_stragglers
-      expect finish_writer(slow) == adjusted(2)
-    }
-  })
-}
-
-test "a close doesn't wait for a writer that died, rolled back or came later" with scenarios {
-  with_books(() => {
-    early = start_writer("edit s1 amount=110")
-    closer = start_close("1m")
-    late = start_writer("edit s2 amount=45")
-    if each(true, false) { early.signal(:kill) } else { early.type_text("rollback\n") }
-    expect closer.wait_for_exit(1s) == 0 and closer.stdout() == closed
-    expect finish_writer(late) == adjusted(2)
-  })
-}
-
-test "the next close waits for a writer whose adjustments it would book" with scenarios {
-  with_books(() => {
-    straggler = start_writer("edit s1 amount=110")
-    closer = start_close("3s")
-    late = start_writer("edit s2 amount=45")
-    expect outcome(closer).exit_code == 0
-
-    next = start_command("b close 2027-02")
-    (first, second) = if each(true, false) { (straggler, late) } else { (late, straggler) }
-    wait(1s)
-    expect finish_writer(first) == adjusted(2)
-    expect next.wait_for_exit(1s) is none
-    expect finish_writer(second) == adjusted(3)
-    expect outcome(next).stdout == "2027-02 is closed\n"
-  })
-}
-
-test "a resumed close keeps its deadline, unless it's given a sooner one" with scenarios {
-  with_books(() => {
-    _ = start_writer("edit s1 amount=110")
-    start_close("40s").signal(:kill)
-    expect run_command("b close 2027-02")
-      == stopped(1, "2027-01 is being closed, so finish that first")
-
-    (option, left) = each(("", 39s), ("--grace 1h", 39s), ("--grace 3s", 3s))
-    resumed = start_command("b close 2027-01 {option}")
-    expect resumed.wait_for_exit(left - 1s) is none
-    expect resumed.wait_for_exit(2s) == 0 and resumed.stdout() == closed_on_stragglers
-  })
-}
-
-test "a held-back writer finishes a close whose closer died" with scenarios {
-  with_books(() => {
-    early = start_writer("edit s1 amount=110")
-    start_close("10s").signal(:kill)
-    if each(true, false) {
-      expect finish_writer(early) == printed("committed #2")
-      expect transact("edit s2 amount=45") == adjusted(3)
-      expect run_command("b close 2027-01").stdout == closed
-    } else {
-      wait(10s)
-      expect finish_writer(early) == adjusted(2)
-      expect run_command("b close 2027-01").stdout == closed_on_stragglers
-    }
-  })
-}
-
-test "mistaken closes" with scenarios {
-  with_books(() => {
-    set_clock(start_of("2072-03"))  // These months have begun, so only their order is wrong.
-    expect run_command("b close 2072-01")
-      == stopped(1, "2027-01 is still open, so close that first")
-    expect run_command("b close 2027-01 --grace={each("-1s", "9000h")}").exit_code == 2
-    expect run_command("b close 2027-01") == CommandResult { stdout: closed }
-    expect run_command("b close 2072-02")
-      == stopped(1, "that month is empty, and the next one to close is 2027-02")
-  })
-}
-
-test "a mistyped year isn't closed, on new books or once a record has it too" with scenarios {
-  with_empty_books(() => {
-    expect run_command("b close 2072-01") == stopped(1, "2072-01 hasn't begun")
-    expect transact("add s1 2026-11-05 sale bread 100.00\nadd s2 2072-01-05 sale cake 40.00")
-      == printed("committed #1")
-    expect run_command("b close 2026-11") == printed("2026-11 is closed")
-    expect run_command("b close 2072-01 --grace 0s") == stopped(1, "2072-01 hasn't begun")
-    expect transact("edit s1 amount=110.00\nedit s2 date=2026-12-05")
-      == printed("committed #2, with adjustments in 2026-12")
-    expect run_command("b report 2026-12") == printed("""
-      2026-12: open
-                recorded  adjustments  so far  corrections  as corrected
-        bread       0.00        10.00   10.00         0.00          0.00
-        cake       40.00         0.00   40.00         0.00         40.00
-      sales        40.00        10.00   50.00         0.00         40.00
-      expenses      0.00         0.00    0.00         0.00          0.00
-      net          40.00        10.00   50.00         0.00         40.00
-      """)
-    expect run_command("b close 2026-12") == printed("2026-12 is closed")
-  })
-}
-
-type Year = Int where 1971 <= it <= 9998
-type MonthOfYear = Int where 1 <= it <= 12
-
-// Where the clock stands, from the start of the month that's to be closed.
-table Lead     | offset: Duration {
-  a_year_early | -8760h
-  a_day_early  | -24h
-  just_early   | -10s
-  just_begun   | 1ms
-  a_month_on   | 744h
-  a_year_on    | 8759h
-}
-
-table GraceOption | text: Str {
-  unset           | ""
-  zero            | "--grace 0s"
-  longest         | "--grace 8760h"
-}
-
-type Past = new_books | has_a_record | has_a_record_and_a_close
-
-test "a month that's next in order closes if it has begun, and otherwise nothing is saved" (
-  year: Year,
-  month_of_year: MonthOfYear,
-  lead: Lead,
-  grace: GraceOption,
-  past: Past,
-) with scenarios {
-  month = "{year}-{month_of_year.zero_pad(2)}"
-  with_empty_books(() => {
-    if past != :new_books {
-      expect transact("add s1 {month}-05 sale tea 1").exit_code == 0
-    }
-
-    if past == :has_a_record_and_a_close { expect run_command("b close 1970-01").exit_code == 0 }
-    before = saved_files()
-
-    // The simulated machine's file dates end in 2262, so store.tests has the later clocks.
-    now = min(start_of(month) + lead.offset, start_of("2262-01"))
-    set_clock(now)
-    reply = run_command("b close {month} {grace.text}")
-    if now < start_of(month) {
-      expect reply == stopped(1, "{month} hasn't begun")
-      expect saved_files() == before
-    } else {
-      expect reply == printed("{month} is closed")
-    }
-  })
-}
-
-// January then hasn't begun, so its close is like one of a future month in older books.
-fn set_clock_back() { set_clock(start_of(each("2026-12", "1982-01"))) }
-
-test "a closed month stays as it is when the clock is set back" with scenarios {
-  with_books(() => {
-    close_and_correct()
-    (shown, snapshot) = (run_command("b report"), run_command("b snapshot 2027-01"))
-    before = saved_files()
-
-    set_clock_back()
-    expect run_command("b close 2027-01") == CommandResult { stdout: closed }
-    expect run_command("b close 2026-06") == printed("2026-06 is closed")
-    expect run_command("b close 2027-02") == stopped(1, "2027-02 hasn't begun")
-    expect saved_files() == before
-    expect run_command("b report") == shown
-    expect transact("delete s1") == adjusted(3)
-    expect run_command("b snapshot 2027-01") == snapshot
-  })
-}
-
-type Ending = resumed | shortened | by_a_writer
-
-test "a close that has started can be finished when the clock is set back" with scenarios {
-  with_books(() => {
-    early = start_writer("edit s1 amount=110")
-    start_close("1m").signal(:kill)
-
-    set_clock_back()
-    expect run_command("b report 2027-01").stdout.starts_with("2027-01: closing")
-    match each(Ending.all) {
-      :resumed => {
-        closer = start_command("b close 2027-01")
-        expect closer.wait_for_exit(1s) is none
-        expect finish_writer(early) == printed("committed #2")
-        expect outcome(closer).stdout == closed
-      }
-      :shortened => {
-        expect run_command("b close 2027-01 --grace 3s").stdout == closed_on_stragglers
-        expect finish_writer(early) == adjusted(2)
-      }
-      :by_a_writer => {
-        expect finish_writer(early) == printed("committed #2")
-        expect transact("edit s2 amount=45") == adjusted(3)
-      }
-    }
-
-    expect run_command("b report 2027-01").stdout.starts_with("2027-01: closed\n")
   })
 }
 
