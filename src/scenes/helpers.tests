@@ -174,6 +174,16 @@ pub fn column(month_report: Str, wanted: Column) -> Map<Text, Text> {
   cells
 }
 
+// The dry runs show which rows are remembered: with the wrong ones, they count no update.
+pub const import_reads: List<Text> = [
+  "b report",
+  "b records",
+  "b import till.csv --dry-run",
+  "b import revised.csv --dry-run",
+]
+
+pub const undo_reads: List<Text> = ["b report", "b records", "b history i2"]
+
 // The clock
 
 pub fn set_clock(to: Moment) { move_clock(to - Clock.now()) }
