@@ -160,17 +160,17 @@ pub fn Store.commit(edit self, take transaction: Transaction) -> Int? {
     changes: take transaction.changes,
   }
 
+  // Its changes don't depend on what happens in a wait, so it only has to look at the barrier again
+  // in each turn, and can be saved in the very turn in which it makes the seal.
   loop {
-    turn = @take_turn()
+    var turn = @take_turn()
     commit.at = Clock.now()
-    is_held_back = @books.barrier is some(barrier) and barrier.holds_back(commit)
-    if not is_held_back or @try_to_seal(turn) {
-      @record(:commit(commit), turn)
-      return @books.entries.size
+    if @books.barrier is some(barrier) and barrier.holds_back(commit) {
+      turn = @seal_or_pause(take turn, _ => {}) else continue
     }
 
-    _ = take turn
-    _ = tasks.sleep(poll_interval)
+    @record(:commit(commit), turn)
+    return @books.entries.size
   }
 }
 
@@ -344,13 +344,20 @@ pub fn Store.finish_close(edit self, month: YearMonth, waiting: fn(Moment)) {
   loop {
     turn = @take_turn()
     if @books.ledger.is_closed(month) { return }
-    deadline = @books.barrier?.deadline else fail Refusal.no_barrier
-    if @try_to_seal(turn) { continue }
-
-    _ = take turn
-    waiting(deadline)
-    _ = tasks.sleep(poll_interval)
+    _turn = @seal_or_pause(take turn, waiting)
   }
+}
+
+// One round of any wait at a barrier. If the seal is due, this makes it and hands the turn back.
+// Otherwise it gives the turn up for a while, since the earlier writers need one to commit.
+fn Store.seal_or_pause(edit self, take turn: io.Lock, waiting: fn(Moment)) -> io.Lock? {
+  deadline = @books.barrier?.deadline else fail Refusal.no_barrier
+  if @try_to_seal(turn) { return turn }
+
+  _ = take turn
+  waiting(deadline)
+  _ = tasks.sleep(poll_interval)
+  none
 }
 
 // Seals the closing month if its writers have finished, or their time is up.
