@@ -2,7 +2,7 @@
 // books remember. This module is pure.
 import ./books { Books }
 import ./drafts { Field }
-import ./records { Account, Change, Changes, Name, Record, Rows }
+import ./records { Account, Change, Changes, Name, Plan, Record, Rows }
 
 // Who wins a clash.
 pub type Side = books | file
@@ -182,10 +182,6 @@ fn find_clashes(books: Books, id: Name, row: Record) -> List<Clash> {
     .filter(name => versions.verdict(name) == :clash)
     .map(name => Clash { id, difference: :field(name, field(record, name), field(row, name)) })
 }
-
-// `changes` has only the records that change, and `imported` only the rows that aren't remembered
-// already.
-pub data Plan { changes: Changes = Map(), imported: Rows = Map() }
 
 pub fn work_out(books: Books, rows: Rows, prefer: Side?) -> Plan {
   // It follows the rule for each row, and is refused exactly if a clash is left unsettled.

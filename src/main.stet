@@ -24,6 +24,14 @@ claim never uses journal.Journal.append except [Store.record]
 // Every turn comes from `Store.take_turn`, which catches up with the other runs.
 claim never uses turns.wait_for_turn except [Store.take_turn]
 
+// The month to hold is chosen after getting the turn, so no barrier can be missed.
+claim before holds.acquire(_, month) inside Store.stage, Store.import_rows, Store.undo {
+  Store.take_turn returned _
+    and after Store.take_turn(_) returned _ {
+      any Books.month_to_hold(_, _) returned held { held == month }
+    }
+}
+
 // No close starts before its month has begun, at 00:00 UTC on its first day.
 claim before Store.record(opened, event, _) {
   if event is :barrier(barrier) and opened.books.barrier?.month != barrier.month {

@@ -50,5 +50,9 @@ pub type Changes = Map<Name, Change>
 // Rows of the till's exports as it gave them, by id.
 pub type Rows = Map<Name, Record>
 
+// What an import or an undo is to save. `changes` has only the records that change, and `imported`
+// only the rows that aren't remembered already.
+pub data Plan { changes: Changes = Map(), imported: Rows = Map() }
+
 expect Name.of("Café rent") is not none
 expect Name.of(each("", "a\nb", "a\tb", "\u{1b}[2J", "a\u{202e}b")) is none

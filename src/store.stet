@@ -7,9 +7,9 @@ import time { YearMonth }
 import ./books { Barrier, Books, Commit, Event, Refusal, Seal }
 import ./drafts { Action }
 import ./holds { Hold }
-import ./imports { Plan, Side }
+import ./imports { Side }
 import ./journal { Journal, Trouble }
-import ./records { Changes, Name, Rows }
+import ./records { Changes, Name, Plan, Rows }
 import ./turns
 import ./undos
 
@@ -87,14 +87,6 @@ fn Store.record(edit self, take event: Event, _turn: io.Lock) {
 }
 
 pub fn Store.stage(edit self, edit transaction: Transaction, id: Name, action: Action) {
-  // The month to hold is chosen after getting the turn, so no barrier can be missed.
-  claim before holds.acquire(_, month) {
-    Store.take_turn returned _
-      and after Store.take_turn(_) returned _ {
-        any Books.month_to_hold(_, _) returned held { held == month }
-      }
-  }
-
   @refresh()
   drafts.stage(edit transaction.changes, id, action, @books.ledger.records.get(id))
   month = transaction.changes[id].earliest_month() else return
@@ -174,8 +166,7 @@ pub fn Store.commit(edit self, take transaction: Transaction) -> Int? {
   }
 }
 
-// Imports the rows in one transaction. Returns its number, or none if nothing would change. The
-// rows are worked out in the turn that saves them, so nobody can change the books in between.
+// Imports the rows in one transaction. Returns its number, or none if nothing would change.
 pub fn Store.import_rows(edit self, rows: Rows, prefer: Side?, author: Name) -> Int? {
   // What's saved is right for the books as they are at that moment, whatever happened in a wait.
   claim before Store.record(opened, event, _) {
@@ -197,27 +188,10 @@ pub fn Store.import_rows(edit self, rows: Rows, prefer: Side?, author: Name) -> 
   claim if succeeds { imports.remembers_all(@books, rows) }
   claim if succeeds and result is not none { result == @books.entries.size }
 
-  // As in a script, the month to hold is chosen after getting the turn.
-  claim before holds.acquire(_, month) {
-    Store.take_turn returned _
-      and after Store.take_turn(_) returned _ {
-        any Books.month_to_hold(_, _) returned held { held == month }
-      }
-  }
-
-  var hold: Hold? = none
-  loop {
-    turn = @take_turn()
-    at = Clock.now()
-    Plan { changes, imported } = take imports.work_out(@books, rows, prefer)
-    if imported.is_empty() { return none }
-    commit = Commit { author, at, held: none, changes, imported }
-    if @try_to_commit(commit, edit hold, take turn) { return @books.entries.size }
-  }
+  @work_out_and_commit(author, books => imports.work_out(books, rows, prefer))
 }
 
-// Takes a transaction back by a new one. Returns its number, or none if nothing would change. Like
-// an import, it's worked out in the turn that saves it.
+// Takes a transaction back by a new one. Returns its number, or none if nothing would change.
 pub fn Store.undo(edit self, number: Int, author: Name) -> Int? {
   // What's saved is right for the books as they are at that moment, whatever happened in a wait.
   claim before Store.record(opened, event, _) {
@@ -243,51 +217,38 @@ pub fn Store.undo(edit self, number: Int, author: Name) -> Int? {
     every Store.record(_, event, _) returned _ { event is :seal(_) }
   }
 
-  // As in a script, the month to hold is chosen after getting the turn.
-  claim before holds.acquire(_, month) {
-    Store.take_turn returned _
-      and after Store.take_turn(_) returned _ {
-        any Books.month_to_hold(_, _) returned held { held == month }
-      }
-  }
+  @work_out_and_commit(author, books => Plan { changes: undos.work_out(books, number) })
+}
 
-  var hold: Hold? = none
+// Commits a transaction whose changes depend on the books. Unlike a script's, it's worked out in
+// the turn that saves it, so it can't conflict, and only then is it known which month to hold.
+fn Store.work_out_and_commit<E>(
+  edit self,
+  author: Name,
+  work_out: fn(Books) -> Plan fails E,
+) -> Int? {
+  var hold: Hold? = none  // It outlasts a wait, so that the next close waits for this commit.
   loop {
     turn = @take_turn()
     at = Clock.now()
-    changes = undos.work_out(@books, number)
-    if changes.is_empty() { return none }
-    commit = Commit { author, at, held: none, changes }
-    if @try_to_commit(commit, edit hold, take turn) { return @books.entries.size }
-  }
-}
+    Plan { changes, imported } = take work_out(@books)
+    if changes.is_empty() and imported.is_empty() { return none }
+    if changes.filter_map((_, change) => change.earliest_month()).min() is some(month) {
+      @extend_hold(edit hold, month, turn)
+    }
 
-// Holds the months of a commit that was worked out in this turn, and saves it. If a barrier holds
-// it back, this waits for the seal and returns false, and the commit has to be worked out afresh.
-// The hold outlasts that wait, so that the next close waits for the commit.
-fn Store.try_to_commit(
-  edit self,
-  take commit: Commit,
-  edit hold: Hold?,
-  take turn: io.Lock,
-) -> Bool {
-  claim if succeeds and not result {
-    every Store.record(_, event, _) returned _ { event is :seal(_) }
-  }
+    commit = Commit { author, at, held: hold?.month, changes, imported }
+    if @books.barrier is some(barrier) and barrier.holds_back(commit) {
+      // Working a large plan out in each turn would keep the earlier writers from theirs. So this
+      // waits for the whole close, and then starts afresh from what they left.
+      _ = take turn
+      @finish_close(barrier.month, _ => {})
+      continue
+    }
 
-  if commit.changes.filter_map((_, change) => change.earliest_month()).min() is some(month) {
-    @extend_hold(edit hold, month, turn)
+    @record(:commit(commit), turn)
+    return @books.entries.size
   }
-
-  commit.held = hold?.month
-  if @books.barrier is some(barrier) and barrier.holds_back(commit) {
-    _ = take turn
-    @finish_close(barrier.month, _ => {})
-    return false
-  }
-
-  @record(:commit(commit), turn)
-  true
 }
 
 // Opens the books and sets the month's barrier. Opening can take a while, so the close is announced
@@ -340,6 +301,7 @@ fn Store.begin_close(edit self, month: YearMonth, grace: Grace?) {
 // for, `waiting` gets the deadline.
 pub fn Store.finish_close(edit self, month: YearMonth, waiting: fn(Moment)) {
   claim if succeeds { @books.ledger.is_closed(month) }
+  claim every Store.record(_, event, _) returned _ { event is :seal(_) }
 
   loop {
     turn = @take_turn()
