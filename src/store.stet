@@ -86,6 +86,7 @@ fn Store.record(edit self, take event: Event, _turn: io.Lock) {
   @books.apply(event)
 }
 
+// Adds an action to a transaction, and makes a close wait for it if it touches that month.
 pub fn Store.stage(edit self, edit transaction: Transaction, id: Name, action: Action) {
   @refresh()
   drafts.stage(edit transaction.changes, id, action, @books.ledger.records.get(id))
@@ -94,11 +95,21 @@ pub fn Store.stage(edit self, edit transaction: Transaction, id: Name, action: A
 
   turn = @take_turn()
   @extend_hold(edit transaction.hold, month, turn)
-  transaction.touched = month
+  if @announced_close_before(month) is some(closing) {
+    @extend_hold(edit transaction.hold, closing, turn)
+  }
 
-  // It's ahead of any close that's on its way, whose month a later statement may touch.
-  closing = holds.first_announced(@folder, other => other < month and @has_no_close_yet(other))
-  if closing is some(earlier) { @extend_hold(edit transaction.hold, earlier, turn) }
+  transaction.touched = month
+}
+
+// Returns the earliest month before this one whose close has started, but has no barrier yet.
+//
+// A transaction that gets its turn just then is ahead of that close, and has to be let into the
+// month. But a script shows only a statement at a time: one that starts with a December sale may go
+// on to a November one. That would take another turn, behind the close, and so come after the
+// barrier. So it holds November now, in case. An import or an undo knows all its months at once.
+fn Store.announced_close_before(self, month: YearMonth) -> YearMonth? {
+  holds.first_announced(@folder, other => other < month and @has_no_close_yet(other))
 }
 
 fn Store.has_no_close_yet(self, month: YearMonth) -> Bool {
