@@ -189,6 +189,8 @@ spec fn may_seal(books: Books, seal: Seal) -> Bool {
 
 pub fn Books.new() -> Books { Books {} }
 
+pub fn Books.entry(self, number: Int) -> read Entry { @entries[number - 1] }
+
 // Says whether there's a record with this id, or there ever was.
 pub fn Books.has_had(self, id: Name) -> Bool { @ledger.records.has(id) or @ever_deleted.has(id) }
 

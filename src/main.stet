@@ -11,6 +11,7 @@ import ./imports { Clash, Side, Unsettled }
 import ./journal { Trouble }
 import ./listings
 import ./records { Name }
+import ./replies { commit_reply }
 import ./report
 import ./script { Mistake }
 import ./session { Misstep, Session }
@@ -198,11 +199,15 @@ fn run_import(edit opened: Store, export: Export, options: ImportOptions) -> Imp
   text = if options.dry_run {
     plan = imports.work_out(opened.books, rows, options.prefer)
     "{imports.counts(rows, plan.changes)}\nnothing saved\n"
-  } else if opened.import_rows(rows, options.prefer, options.author) is some(number) {
-    entry = opened.books.entries[number - 1]
-    "{imports.counts(rows, entry.commit.changes)}\n{session.commit_reply(entry)}\n"
   } else {
-    "{imports.counts(rows, Map())}\nnothing to commit\n"
+    number = opened.import_rows(rows, options.prefer, options.author)
+    counts = if number is some(saved) {
+      imports.counts(rows, opened.books.entry(saved).commit.changes)
+    } else {
+      imports.counts(rows, Map())
+    }
+
+    "{counts}\n{commit_reply(opened.books, number)}\n"
   }
 
   ImportReply { text, left_deleted: imports.left_deleted(opened.books, rows, options.prefer) }
@@ -230,7 +235,7 @@ fn refuse_import(export: Export, clashes: [Clash], left_deleted: [Name]) -> Stop
 fn undo(folder: Path, given: WholeNumber, author: Name) {
   var opened = Store.open(folder)
   unknown = Stop { failure: :refused, message: "there's no transaction #{given}" }
-  committed = opened.undo(given.to_int() else fail unknown, author) catch Obstacle(obstacle) {
+  number = opened.undo(given.to_int() else fail unknown, author) catch Obstacle(obstacle) {
     :later_work(ids) = obstacle else fail unknown
     io.print_error(undos.last_changes(opened.books, ids).join("\n"))
     fail Stop {
@@ -239,8 +244,7 @@ fn undo(folder: Path, given: WholeNumber, author: Name) {
     }
   }
 
-  number = committed else return print("nothing to commit\n")
-  print("{session.commit_reply(opened.books.entries[number - 1])}\n")
+  print("{commit_reply(opened.books, number)}\n")
 }
 
 fn close(folder: Path, month: YearMonth, grace: Grace?) {

@@ -1,7 +1,7 @@
 // Runs a script against a store, a line at a time as the lines arrive.
 import tasks
-import ./books { Entry }
 import ./records { Name }
+import ./replies { commit_reply }
 import ./script { Statement }
 import ./store { Store, Transaction }
 
@@ -45,18 +45,8 @@ pub fn Session.run_line(edit self, line: [u8]) -> Text? {
 
 fn Session.commit(edit self) -> Text {
   transaction = @transaction.take() else fail Misstep.no_transaction
-  number = @store.commit(take transaction) else return "nothing to commit"
-  commit_reply(@store.books.entries[number - 1])
-}
-
-pub fn commit_reply(entry: Entry) -> Text {
-  for _, change in entry.commit.changes {
-    if entry.adjustment_month(change) is some(month) {
-      return "committed #{entry.number}, with adjustments in {month}"
-    }
-  }
-
-  "committed #{entry.number}"
+  number = @store.commit(take transaction)
+  commit_reply(@store.books, number)
 }
 
 // A script whose writer died looks like one that has ended, so nothing commits by itself.

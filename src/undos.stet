@@ -85,7 +85,7 @@ pub fn work_out(books: Books, number: Int) -> Changes {
 
   if not 1 <= number <= books.entries.size { fail Obstacle.no_such_transaction }
   var changes = Changes(), in_the_way = List<Name>()
-  for id, change in books.entries[number - 1].commit.changes {
+  for id, change in books.entry(number).commit.changes {
     current = books.ledger.records.get(id)
     if change.before == change.after or current == change.before { continue }
     if is_in_the_way(current, change) { in_the_way.push(id) }
