@@ -214,6 +214,19 @@ pub fn work_out(books: Books, rows: Rows, prefer: Side?) -> Plan {
   plan
 }
 
+// Returns the clashes that `work_out` would refuse these rows for.
+pub fn unsettled_clashes(books: Books, rows: Rows, prefer: Side?) -> List<Clash> {
+  claim result.is_empty() != (prefer is none and has_clash(books, rows))
+
+  var clashes = List<Clash>()
+  if prefer is not none { return clashes }
+  for id, row in rows {
+    if books.remembered.get(id) != row { clashes.append(find_clashes(books, id, row)) }
+  }
+
+  clashes
+}
+
 // Returns the ids that an import leaves with no record, apart from those that it refuses as
 // clashes.
 pub fn left_deleted(books: Books, rows: Rows, prefer: Side?) -> List<Name> {

@@ -5,9 +5,9 @@ import system
 import time { YearMonth }
 import ./books { Books, Refusal }
 import ./drafts { Misfit }
-import ./exports { Export, Problem }
+import ./exports
 import ./holds
-import ./imports { Clash, Side, Unsettled }
+import ./importer { ImportOptions, Rejection }
 import ./journal { Trouble }
 import ./listings
 import ./records { Name }
@@ -56,9 +56,9 @@ data Options { folder: cli.File, command: Command }
 
 type Command =
   | init  // start new books
-  | run(script: cli.File?, RunOptions)  // run a script's transactions, or standard input's
+  | run(script: cli.File?, AuthorOption)  // run a script's transactions, or standard input's
   | import_file(file: cli.File, ImportOptions)  // import the till's CSV export
-  | undo(number: WholeNumber, RunOptions)  // take back a transaction
+  | undo(number: WholeNumber, AuthorOption)  // take back a transaction
   | close(month: YearMonth, CloseOptions)  // close a month, or resume an interrupted close
   | report(month: YearMonth?)  // show totals, as closed and as corrected
   | records(month: YearMonth?)  // list the records, as corrected
@@ -74,14 +74,8 @@ fn is_whole_number(text: Str) -> Bool {
   true
 }
 
-data RunOptions {
+data AuthorOption {
   author: Name = "unnamed",  // who is making these changes
-}
-
-data ImportOptions {
-  author: Name = "unnamed",  // who is making these changes
-  prefer: Side?,             // which side wins a clash
-  dry_run: Bool,             // say what would happen, and save nothing
 }
 
 data CloseOptions {
@@ -90,8 +84,7 @@ data CloseOptions {
 
 Options is cli.Cli { folder as "BOOKS", command as "COMMAND" }
 Command is cli.Cli { import_file as "import" }
-RunOptions is cli.Cli { author as "--as NAME" }
-ImportOptions is cli.Cli { author as "--as NAME", prefer as "--prefer SIDE" }
+AuthorOption is cli.Cli { author as "--as NAME" }
 
 table Failure | exit_code: u8 {
   refused     | 1
@@ -162,74 +155,13 @@ fn import_file(folder: Path, file: Path, options: ImportOptions) {
   contents = io.reader(file).read_all() catch e { fail unreadable_input(e) }
   export = exports.parse(contents)
   var opened = Store.open(folder)
-  reply = run_import(edit opened, export, options) catch Unsettled { clashes } {
-    fail refuse_import(export, clashes, imports.left_deleted(opened.books, export.rows, none))
+  reply = importer.run(edit opened, export, options) catch Rejection { reasons, summary } {
+    io.print_error(reasons)
+    fail Stop { failure: :refused, message: summary }
   }
 
-  warn(reply.left_deleted.map(id => "{stays_deleted(export, id)}\n").join(""))
+  warn(reply.warnings(export))
   print(reply.text)
-}
-
-data ImportReply { text: Text, left_deleted: List<Name> }
-
-fn run_import(edit opened: Store, export: Export, options: ImportOptions) -> ImportReply {
-  // With no lock, it can neither wait for a close nor delay one.
-  claim if options.dry_run or not export.problems.is_empty() {
-    Store.record never called and io.lock never called
-  }
-
-  claim before Store.import_rows(_, given, prefer, _) {
-    identical(given, export.rows) and prefer == options.prefer
-  }
-
-  // The user is told of just the rows that have no record afterward.
-  claim if succeeds and not options.dry_run {
-    every id: Name {
-      result.left_deleted.has(id)
-        == (export.rows.has(id) and not opened.books.ledger.records.has(id))
-    }
-  }
-
-  rows = export.rows
-  if not export.problems.is_empty() {
-    _ = imports.work_out(opened.books, rows, options.prefer)  // Any clashes are listed too.
-    fail refuse_import(export, [], [])
-  }
-
-  text = if options.dry_run {
-    plan = imports.work_out(opened.books, rows, options.prefer)
-    "{imports.counts(rows, plan.changes)}\nnothing saved\n"
-  } else {
-    number = opened.import_rows(rows, options.prefer, options.author)
-    counts = if number is some(saved) {
-      imports.counts(rows, opened.books.entry(saved).commit.changes)
-    } else {
-      imports.counts(rows, Map())
-    }
-
-    "{counts}\n{commit_reply(opened.books, number)}\n"
-  }
-
-  ImportReply { text, left_deleted: imports.left_deleted(opened.books, rows, options.prefer) }
-}
-
-fn stays_deleted(export: Export, id: Name) -> Problem {
-  Problem { line: export.lines[id], reason: "record {id} stays deleted" }
-}
-
-// Lists the reasons on standard error, and returns how to stop.
-fn refuse_import(export: Export, clashes: [Clash], left_deleted: [Name]) -> Stop {
-  problems = export.problems
-    + clashes.map(clash => Problem { line: export.lines[clash.id], reason: "{clash}" })
-    + left_deleted.map(id => stays_deleted(export, id))
-  io.print_error(problems.map(problem => "{problem}").join("\n"))
-  advice = if clashes.is_empty() {
-    ""
-  } else {
-    " (--prefer books or --prefer file settles clashes)"
-  }
-
-  Stop { failure: :refused, message: "nothing was imported{advice}" }
 }
 
 fn undo(folder: Path, given: WholeNumber, author: Name) {
