@@ -1,10 +1,8 @@
 // A transaction's changes, while they're still private to its writer.
-import time { Date }
-import ./records { Account, Amount, Change, Changes, Kind, Memo, Name, Record }
+import ./fields { Field }
+import ./records { Change, Changes, Name, Record }
 
 pub type Action = add(Record) | amend(List<Field>) | delete
-
-pub type Field = date(Date) | kind(Kind) | category(Name) | amount(Amount) | memo(Memo)
 
 pub type Misfit = id_taken(Name) | no_such_record(Name)
 

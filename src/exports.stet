@@ -1,8 +1,8 @@
 // Reads the till's CSV export. This module is pure.
 import csv
 import system
+import ./fields { BadValue }
 import ./records { Name, Rows }
-import ./script { Mistake }
 
 // A reason to refuse an import, or a warning about one of its rows.
 pub data Problem { line: Int, reason: Text }
@@ -40,7 +40,7 @@ pub fn parse(file: [u8]) -> Export {
     } catch e {
       reason: Text = match e {
         BadLine(bad) => bad.reason
-        Mistake(mistake) => mistake.message
+        BadValue(bad) => bad.message
       }
 
       export.problems.push(Problem { line: reader.line, reason })
@@ -96,14 +96,14 @@ fn Export.add_row(edit self, line: Int, cells: [Text], header: Header) {
     fail BadLine { reason: "expected {header.width} cells, but found {cells.size}" }
   }
 
-  id = script.parse_name(cells[header.id])
+  id = fields.parse_name(cells[header.id])
   first_line = @lines.get_or_insert(id, line)
   if id.contains(byte_order_mark) or cells[header.category].contains(byte_order_mark) {
     fail BadLine { reason: "an id or a category can't have a byte-order mark" }
   }
 
   if first_line != line { fail BadLine { reason: "the id {id} is repeated" } }
-  @rows[id] = script.parse_record(
+  @rows[id] = fields.parse_record(
     cells[header.date],
     cells[header.kind],
     cells[header.category],

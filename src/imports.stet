@@ -1,33 +1,11 @@
 // Works out what an import does, by comparing each row with its record and with the row that the
 // books remember. This module is pure.
 import ./books { Books }
-import ./drafts { Field }
+import ./fields { Field, FieldName, agree, field, field_text }
 import ./records { Account, Change, Changes, Name, Plan, Record, Rows }
 
 // Who wins a clash.
 pub type Side = books | file
-
-pub type FieldName = date | kind | category | amount | memo
-
-pub fn field(record: Record, name: FieldName) -> Field {
-  match name {
-    :date => :date(record.date)
-    :kind => :kind(record.account.kind)
-    :category => :category(record.account.category)
-    :amount => :amount(record.amount)
-    :memo => :memo(record.memo)
-  }
-}
-
-fn field_text(value: Field) -> Text {
-  match value {
-    :date(date) => "{date}"
-    :kind(kind) => kind.name
-    :category(category) => "\"{category}\""
-    :amount(amount) => "{amount}"
-    :memo(memo) => "\"{memo}\""
-  }
-}
 
 pub type Difference = deleted | field(name: FieldName, in_books: Field, in_file: Field)
 pub data Clash { id: Name, difference: Difference }
@@ -45,16 +23,6 @@ Clash is Shown {
 
 // There were clashes, and neither side was preferred.
 pub data Unsettled { clashes: List<Clash> }
-
-pub spec fn agree(one: Record, other: Record, name: FieldName) -> Bool {
-  match name {
-    :date => one.date == other.date
-    :kind => one.account.kind == other.account.kind
-    :category => one.account.category == other.account.category
-    :amount => one.amount == other.amount
-    :memo => one.memo == other.memo
-  }
-}
 
 spec fn is_as_remembered(version: Record, remembered: Record?, name: FieldName) -> Bool {
   remembered is some(last) and agree(version, last, name)

@@ -6,6 +6,7 @@ import time { YearMonth }
 import ./books { Books, Refusal }
 import ./drafts { Misfit }
 import ./exports
+import ./fields { BadValue }
 import ./holds
 import ./importer { ImportOptions, Rejection }
 import ./journal { Trouble }
@@ -110,12 +111,13 @@ fn warn(text: Str) {
 
 // Runs some work on the store, and puts any failure into words.
 fn explained<T>(
-  work: fn() -> T fails Stop | Mistake | Misstep | Misfit | Refusal | Trouble | io.Error,
+  work: fn() -> T fails Stop | Mistake | BadValue | Misstep | Misfit | Refusal | Trouble | io.Error,
 ) -> T {
   work() catch e {
     fail match e {
       Stop(stop) => stop
       Mistake(mistake) => Stop { failure: :refused, message: mistake.message }
+      BadValue(bad) => Stop { failure: :refused, message: bad.message }
       Misstep(misstep) => Stop { failure: :refused, message: misstep.message }
       Misfit(misfit) => Stop { failure: :refused, message: "{misfit}" }
       Refusal(refusal) => Stop {

@@ -1,8 +1,9 @@
 // Reads one line of a script. Words are quoted as in a shell.
 import shlex
-import time { Date }
-import ./drafts { Action, Field }
-import ./records { Account, Amount, Kind, Memo, Name, Record }
+import time
+import ./drafts { Action }
+import ./fields { Field, FieldName, parse_field, parse_name, parse_record }
+import ./records { Amount, Name }
 
 pub type Statement = begin | change(id: Name, action: Action) | pause(Duration) | commit | rollback
 
@@ -15,11 +16,6 @@ pub table Mistake   | message: Str {
   edit_usage        | "expected edit ID FIELD=VALUE..., with date, kind, category, amount or memo"
   delete_usage      | "expected delete ID"
   pause_usage       | "expected pause DURATION, such as pause 2s"
-  bad_date          | "expected a date such as 2027-01-31"
-  bad_kind          | "expected sale or expense"
-  bad_amount        | "expected an amount in whole cents, such as 12.50"
-  bad_name          | "an id or a category can't be empty, or have control characters"
-  bad_memo          | "a memo can't have control characters"
   amount_as_memo    | "the memo reads as an amount (quote it if it's really a memo)"
 }
 
@@ -60,30 +56,14 @@ fn ends_in_quoted_word(line: Str) -> Bool {
   line.words().last() is some(word) and (word.has('"') or word.has('\''))
 }
 
-pub fn parse_record(date: Str, kind: Str, category: Str, amount: Str, memo: Str) -> Record {
-  Record {
-    date: parse_date(date),
-    account: Account { kind: parse_kind(kind), category: parse_name(category) },
-    amount: parse_amount(amount),
-    memo: parse_memo(memo),
-  }
-}
-
 fn parse_edit(operands: [Text]) -> Statement {
   if operands.size < 2 { fail Mistake.edit_usage }
-  :change(parse_name(operands[0]), :amend(operands[1..].map(word => parse_field(word))))
+  :change(parse_name(operands[0]), :amend(operands[1..].map(word => parse_assignment(word))))
 }
 
-fn parse_field(word: Str) -> Field {
+fn parse_assignment(word: Str) -> Field {
   (name, some(value)) = word.cut('=') else fail Mistake.edit_usage
-  match name {
-    "date" => :date(parse_date(value))
-    "kind" => :kind(parse_kind(value))
-    "category" => :category(parse_name(value))
-    "amount" => :amount(parse_amount(value))
-    "memo" => :memo(parse_memo(value))
-    else => fail Mistake.edit_usage
-  }
+  parse_field(FieldName.from_name(name) else fail Mistake.edit_usage, value)
 }
 
 fn parse_delete(operands: [Text]) -> Statement {
@@ -97,13 +77,3 @@ fn parse_pause(operands: [Text]) -> Statement {
   if duration < 0s { fail Mistake.pause_usage }
   :pause(duration)
 }
-
-fn parse_date(word: Str) -> Date { Date.parse(word) else fail Mistake.bad_date }
-
-fn parse_kind(word: Str) -> Kind { Kind.from_name(word) else fail Mistake.bad_kind }
-
-fn parse_amount(word: Str) -> Amount { Amount.read(word) else fail Mistake.bad_amount }
-
-pub fn parse_name(word: Str) -> Name { Name.of(word) else fail Mistake.bad_name }
-
-fn parse_memo(word: Str) -> Memo { Memo.of(word) else fail Mistake.bad_memo }

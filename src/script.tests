@@ -1,3 +1,5 @@
+import ./fields { BadValue }
+import ./records { Account, Memo, Record }
 import ./samples { sale }
 
 expect parse(each("", "  ", " # it's a comment")) is none
@@ -33,15 +35,15 @@ expect parse("add a 2027-01-05 sale bread 1 {each("4711a", "#12", "1.005")}") is
 expect parse(each("edit a", "edit a amount", "edit a id=b")) fails Mistake.edit_usage
 expect parse(each("delete", "delete a b")) fails Mistake.delete_usage
 expect parse(each("pause", "pause soon", "pause -1s")) fails Mistake.pause_usage
-expect parse("edit a date={each("2027-02-29", "2027-1-5", "")}") fails Mistake.bad_date
-expect parse("edit a kind=gift") fails Mistake.bad_kind
+expect parse("edit a date={each("2027-02-29", "2027-1-5", "")}") fails BadValue.bad_date
+expect parse("edit a kind=gift") fails BadValue.bad_kind
 
 expect parse(
   "edit a amount={each("1.005", "1,50", "", "92233720368547758.08")}"
-) fails Mistake.bad_amount
+) fails BadValue.bad_amount
 
-expect parse(each("delete ''", "edit a category='a\tb'")) fails Mistake.bad_name
-expect parse("edit a memo=\u{1b}") fails Mistake.bad_memo
+expect parse(each("delete ''", "edit a category='a\tb'")) fails BadValue.bad_name
+expect parse("edit a memo=\u{1b}") fails BadValue.bad_memo
 
 test "any record that's written out is read as it was" (id: Name, record: Record) {
   Record { date, account: Account { kind, category }, amount, memo } = record
@@ -71,18 +73,19 @@ test "a space anywhere in an amount never gives another amount" (amount: Amount)
   (category, gap, ending) = (each("bread", "'bread'"), each(" ", "\t"), each("", " "))
   for at in 0..=spelled.size {
     line = "add a 2027-01-05 sale {category} {spelled[..at]}{gap}{spelled[at..]}{ending}"
-    statement = parse(line) catch Mistake(_) { continue }
+    statement = parse(line) catch Mistake(_) | BadValue(_) { continue }
     expect statement == :change("a", :add(sale("2027-01-05", "bread", amount)))
   }
 }
 
 test "any amount is a good memo in quotes, or in an edit" (amount: Amount) {
-  (memo, quote) = (parse_memo("{amount}"), each(`"`, "'"))
+  memo = Memo.of("{amount}") else panic("an amount has no control characters")
+  quote = each(`"`, "'")
   expect parse("add a 2027-01-05 sale bread 1 {quote}{memo}{quote}{each("", " \t")}")
     == :change("a", :add(Record { ..sale("2027-01-05", "bread", 1.00), memo }))
   expect parse("edit a memo={memo}") == :change("a", :amend([:memo(memo)]))
 }
 
 test "any line is read or refused" (line: List<u8>) {
-  _ = parse(line) catch Mistake(_) {}
+  _ = parse(line) catch Mistake(_) | BadValue(_) {}
 }

@@ -1,7 +1,7 @@
 // Works out what it takes to undo a transaction, and whether later work is in the way. This module
 // is pure.
 import ./books { Books }
-import ./imports { FieldName, agree, field }
+import ./fields { FieldName, agree, field }
 import ./records { Change, Changes, Name, Record }
 
 // `later_work` has the records whose later changes would be lost.
