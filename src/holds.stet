@@ -1,20 +1,21 @@
-// How a close knows who is still working on a month. A transaction holds a shared lock on
-// holds/MONTH, which the system releases however the transaction ends, even by a kill. So nothing
-// has to be saved or cleaned up.
+// How a close and the transactions know of each other, by shared locks on months. The system
+// releases those however a run ends, so nothing has to be saved or cleaned up.
 //
-// Take or look for a hold only during a turn, so that none can slip in beside a barrier.
+// A transaction *holds* a month that it's working on, so that a close waits for it. Take or look
+// for a hold only during a turn, so that none can slip in beside a barrier.
 //
-// A close announces itself in the same way, by a lock on holds/closing/MONTH.
+// A close *announces* its month from its start until it has set its barrier. It does that outside a
+// turn, since the point is to be seen by the transactions that get their turns before it does.
 import io
 import time { YearMonth }
+import ./lock_paths
 
 pub unique type Hold { pub readonly month: YearMonth, lock: io.Lock }
 
 pub fn acquire(folder: Path, month: YearMonth) -> Hold {
   claim if succeeds { result.month == month }
 
-  io.make_folders("{folder}/holds/{month}", durable: false)
-  Hold { month, lock: io.lock("{folder}/holds/{month}/", shared: true) }
+  Hold { month, lock: lock_shared(lock_paths.holds(folder), month) }
 }
 
 // A hold on an earlier month counts too, even if that's closed, since the transaction's adjustments
@@ -39,30 +40,30 @@ pub fn any_through(folder: Path, last: YearMonth) -> Bool {
     }
   }
 
-  locks: Path = "{folder}/holds"
-  names = io.list_names(locks) catch io.Error { reason: :missing, .. } { return false }
-  for name in names {
-    if YearMonth.parse(name) is some(month) and month <= last and is_held(locks, month) {
-      return true
-    }
-  }
-
-  false
+  first_held(lock_paths.holds(folder), month => month <= last) is not none
 }
 
 // Returns none if there's no holds/, since nobody is then waiting, and there may be no books.
 pub fn announce_close(folder: Path, month: YearMonth) -> io.Lock? {
-  if not io.exists("{folder}/holds") { return none }
-  io.make_folders("{folder}/holds/closing/{month}", durable: false)
-  io.lock("{folder}/holds/closing/{month}/", shared: true)
+  if not io.exists(lock_paths.holds(folder)) { return none }
+  lock_shared(lock_paths.announcements(folder), month)
 }
 
 // Returns the earliest of the wanted months whose close has been announced.
 pub fn first_announced(folder: Path, is_wanted: fn(YearMonth) -> Bool) -> YearMonth? {
-  closing: Path = "{folder}/holds/closing"
-  names = io.list_names(closing) catch io.Error { reason: :missing, .. } { return none }
+  first_held(lock_paths.announcements(folder), is_wanted)
+}
+
+fn lock_shared(locks: Path, month: YearMonth) -> io.Lock {
+  io.make_folders("{locks}/{month}", durable: false)
+  io.lock("{locks}/{month}/", shared: true)
+}
+
+// Returns the earliest of the wanted months that someone has locked in this folder.
+fn first_held(locks: Path, is_wanted: fn(YearMonth) -> Bool) -> YearMonth? {
+  names = io.list_names(locks) catch io.Error { reason: :missing, .. } { return none }
   for name in names {
-    if YearMonth.parse(name) is some(month) and is_wanted(month) and is_held(closing, month) {
+    if YearMonth.parse(name) is some(month) and is_wanted(month) and is_held(locks, month) {
       return month
     }
   }

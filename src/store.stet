@@ -9,6 +9,7 @@ import ./drafts { Action }
 import ./holds { Hold }
 import ./imports { Side }
 import ./journal { Journal, Trouble }
+import ./lock_paths
 import ./records { Changes, Name, Plan, Rows }
 import ./turns
 import ./undos
@@ -36,7 +37,9 @@ pub fn create(folder: Path) {
   claim before journal.create(_) { io.lock(shared: false) returned _ }
 
   io.make_folders(folder)
-  _turn = io.lock("{folder}/")
+
+  // There are no books to catch up with yet, so this takes the turn without standing in line.
+  _turn = io.lock(lock_paths.turn(folder))
   journal.create(folder)
 }
 

@@ -1,16 +1,22 @@
 // How runs take turns to write. A turn is the lock on the books' folder.
 //
 // A lock doesn't serve its waiters in order, so they stand in a line, and only the first of them
-// tries for it. A place in line is a numbered folder in holds/line, which its run keeps locked.
+// tries for it. A place in line is a numbered folder, which its run keeps locked.
 // The line only sets the order. It's the lock that keeps writers apart.
 import io
 import tasks
+import ./lock_paths
 
 const check_interval = 100ms
 
 // The first in line is taken to be suspended once it has left the turn free for this long. Time is
 // counted in checks, so that a run's own suspension doesn't count against another.
 const patience = 1500ms
+
+// How often the first in line checks that it still has its place. It loses that only by being
+// suspended for all of `patience`, so a check is overdue when it's resumed, and it notices at once.
+// Checking more often would find nothing sooner.
+const own_place_interval = patience
 
 unique type Place { name: Text, lock: io.Lock }
 
@@ -26,7 +32,10 @@ pub fn wait_for_turn(folder: Path) -> io.Lock {
 
 // Returns the names of the places, first to last.
 fn read_line(folder: Path) -> List<Text> {
-  names = io.list_names("{folder}/holds/line") catch io.Error { reason: :missing, .. } { return [] }
+  names = io.list_names(lock_paths.line(folder)) catch io.Error { reason: :missing, .. } {
+    return []
+  }
+
   names.filter(name => place_number(name) is not none)
 }
 
@@ -39,7 +48,7 @@ fn join_line(folder: Path) -> Place? {
   // The padding makes the names sort by number. The random part settles ties, and keeps a run from
   // removing a newer place than the one that it meant.
   name = "{(last + 1).zero_pad(19)}-{Random.below(Int.max_value())}"
-  path: Path = "{folder}/holds/line/{name}"
+  path = lock_paths.place(folder, name)
   io.make_folders(path, durable: false)
   lock = io.lock("{path}/", 0s) catch io.Error { reason: :busy | :missing, .. } { return none }
   Place { name, lock }
@@ -72,7 +81,7 @@ fn wait_as_first(folder: Path, name: Str) -> io.Lock? {
   tasks.cancel_when(
     () => try_turn(folder, forever),
     () => {
-      while tasks.sleep(patience) is :woke {
+      while tasks.sleep(own_place_interval) is :woke {
         line = read_line(folder) catch _ { return }  // The caller looks again.
         if not line.has(name) { return }
       }
@@ -82,7 +91,7 @@ fn wait_as_first(folder: Path, name: Str) -> io.Lock? {
 
 // Says whether a place's run has got its turn or died, or does so before the next check.
 fn is_vacated(folder: Path, name: Str) -> Bool {
-  _probe = io.lock("{folder}/holds/line/{name}/", check_interval, shared: true) catch e {
+  _probe = io.lock("{lock_paths.place(folder, name)}/", check_interval, shared: true) catch e {
     return match e.reason {
       :busy => false
       :missing => true
@@ -93,8 +102,10 @@ fn is_vacated(folder: Path, name: Str) -> Bool {
   true
 }
 
-fn remove_place(folder: Path, name: Str) { io.remove("{folder}/holds/line/{name}", durable: false) }
+fn remove_place(folder: Path, name: Str) {
+  io.remove(lock_paths.place(folder, name), durable: false)
+}
 
 fn try_turn(folder: Path, wait: Duration) -> io.Lock? {
-  io.lock("{folder}/", wait) catch io.Error { reason: :busy | :canceled, .. } { none }
+  io.lock(lock_paths.turn(folder), wait) catch io.Error { reason: :busy | :canceled, .. } { none }
 }
