@@ -45,11 +45,12 @@
 - Any other transaction that first touches a month after its barrier waits at `commit` for the seal. One
   that touches only later months never waits.
 - A transaction that outlasts the grace period commits after the close, as adjustments.
-- An import or an undo is worked out when its turn to write comes, and from then on touches the months
-  of the records that it has to change. If a barrier holds it back, it's worked out afresh after the seal,
-  so it never exits with code 4. An edit made while it waited may then stop an undo, or cause a clash,
-  which `--prefer` settles like any other. A close that it finished stays finished.
-- A close doesn't wait for a writer that has died or rolled back.
+- An import or an undo meets a close as a script does. It's worked out when its turn to write comes, and
+  from then on touches the months of the records that it has to change. If a barrier holds it back, it's
+  worked out afresh after the seal, so it never exits with code 4. An edit made while it waited may then
+  stop an undo, or cause a clash, which `--prefer` settles like any other. A close that it finished stays
+  finished.
+- A close doesn't wait for a dry run, or for a writer that has died or rolled back.
 - If the closer dies, the barrier stands, and a writer who is waiting on it finishes the close.
 
 ### Closes
@@ -79,9 +80,10 @@
 ### Imports
 - An export's column names are compared exactly, and no cell is trimmed. A line of spaces is blank, but
   a line of commas is a row.
-- A bad row is listed once, by the line that it starts on, with its first fault. Of rows that share an
-  id, all but the first are bad. The good rows' clashes are listed after the bad rows, and the rows that
-  stay deleted come last. An import that's refused only for bad rows doesn't list those.
+- A bad row is listed once, as `line N: reason`, by the line that it starts on and with its first fault.
+  Of rows that share an id, all but the first are bad. The good rows' clashes are listed after the bad rows.
+- The rows that stay deleted are listed by a dry run too, and come last in a refusal for clashes, where a
+  clashing row is listed only as a clash. An import that's refused only for bad rows doesn't list them.
 - If standard error can't take the list of rows that stay deleted, the import stops with exit code 3,
   though it has been saved.
 - An import that changes only remembered rows touches no month, isn't listed by `history`, and leaves
@@ -92,6 +94,7 @@
 ### Undos
 - A later edit doesn't stop an undo if that edit was taken back, or only restored some of the old values,
   since nothing is then lost.
+- A refused undo names the transaction that last changed each record in its way, and whose it was.
 - An undo ignores a record that the transaction left as it found it.
 - An undo's NUMBER is any count of digits, with an optional sign. So `0` and `-1` are numbers that no
   transaction has, while `#2` and `2.0` are wrong command lines.
