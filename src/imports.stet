@@ -168,6 +168,7 @@ pub fn work_out(books: Books, rows: Rows, prefer: Side?) -> Plan {
   // The bookkeeper's work isn't undone unless that's asked for, and a repeat has nothing to save.
   claim if succeeds and prefer != :file { spares_handwork(books, result.changes) }
   claim if remembers_all(books, rows) { succeeds and result.imported.is_empty() }
+  claim if succeeds and result.imported.is_empty() { result.changes.is_empty() }
 
   var plan = Plan {}, clashes = List<Clash>()
   for id, row in rows {

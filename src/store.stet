@@ -84,6 +84,18 @@ fn Store.record(edit self, take event: Event, _turn: io.Lock) {
   claim if succeeds { Journal.append returned _ }
   claim if fails Refusal(refusal) { refusal is not :not_begun(_) }
 
+  // A commit's rows are remembered, and no other row is forgotten.
+  claim if succeeds and old event is :commit(commit) {
+    every id: Name {
+      @books.remembered.get(id)
+        == if commit.imported.has(id) {
+          commit.imported.get(id)
+        } else {
+          (old @books).remembered.get(id)
+        }
+    }
+  }
+
   if @books.refusal(event) is some(refusal) { fail refusal }
   @journal.append(json.encode(event))
   @books.apply(event)
